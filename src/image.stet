@@ -1,0 +1,74 @@
+// A saved object world, in memory. Everything refers to everything else by its number.
+import ./rows { Rows }
+
+pub type MessageId = index of Image.messages
+pub type ClassId = index of Image.classes
+pub type MethodId = index of Image.methods
+pub type ObjectId = index of Image.objects
+
+pub data Class { name: Text, parent: ClassId? }
+pub data Method { owner: ClassId, message: MessageId }
+pub data Object { class: ClassId }
+
+// One thing that a method, or the controller, may do. Code names a link by its position in the
+// method's list, so renumbering an image never has to rewrite code.
+pub type Link =
+  | sends(MessageId)
+  | builds(MessageId)  // may put this name together at run time, and send it
+  | creates(ClassId)
+  | calls(MethodId)  // runs this very method with no lookup, as a call to super does
+  | uses(ObjectId)
+
+pub type Slot = nil | number(Int) | object(ObjectId) | message(MessageId)
+
+// Both readers guarantee that:
+// - every id is in range, and no two messages or classes have the same name;
+// - a parent has a lower number than its subclasses, so inheritance has no cycles;
+// - methods are in order of their owners, and a class has at most one for each message.
+pub data Image {
+  messages: List<Text> = [],
+  classes: List<Class> = [],
+  methods: List<Method> = [],
+  objects: List<Object> = [],
+  roots: List<Link> = [],      // what the controller does from outside the image
+  links: Rows<Link> = Rows(),  // a row for each method
+  code: Rows<u8> = Rows(),     // a row for each method
+  slots: Rows<Slot> = Rows(),  // a row for each object
+  data: Rows<u8> = Rows(),     // a row for each object
+}
+
+// Ids have 32 bits, and everything that has one takes at least a byte of its file.
+pub const max_file_size = (1 << 32) - 1
+
+const name_bytes = ascii_set_where(c => c is 'a'..='z' | 'A'..='Z' | '0'..='9' | '_' | ':')
+
+pub fn is_name(word: [u8]) -> Bool { word.size > 0 and word.skip(0, name_bytes) == word.size }
+
+// Returns a name such as "Bumper.hit".
+pub fn Image.method_name(self, id: MethodId) -> Text {
+  method = @methods[id]
+  "{@classes[method.owner].name}.{@messages[method.message]}"
+}
+
+// Returns where each class's methods start, and then the number of methods.
+pub fn Image.method_starts(self) -> List<Size> {
+  var starts = List<Size>()
+  for index, method in @methods { starts.grow_to(Int(method.owner) + 1, index) }
+  starts.grow_to(@classes.size + 1, @methods.size)
+  starts
+}
+
+expect is_name("at:put:") and is_name("lamp_2") and is_name("7")
+expect not is_name("") and not is_name("a.b") and not is_name("lamp_*") and not is_name("é")
+
+test "classes with no methods have empty ranges" {
+  method = Method { owner: ClassId(1), message: MessageId(0) }
+  image = Image {
+    messages: ["hit"],
+    classes: ["A", "B", "C"].map(name => Class { name, parent: none }),
+    methods: [method],
+  }
+
+  expect image.method_starts() == [0, 0, 1, 1]
+  expect image.method_name(MethodId(0)) == "B.hit"
+}

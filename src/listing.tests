@@ -1,0 +1,78 @@
+const sample = """
+  // Everything here is used before it's declared.
+  controller
+    uses b
+    sends hit
+  class A
+    method hit
+      creates B
+      calls B.hit
+      builds on off
+      code 01 02ff
+  class B < A
+    method hit
+  object a A
+    slots @b -5 nil #off
+  object b B
+    data 2a
+  """
+
+fn problem(text: Str) -> Text {
+  _ = read(text) catch mistake { return "{mistake}" }
+  "none"
+}
+
+test "every kind of line is read" {
+  world = read(sample)
+  found = world.image
+  expect world.labels == ["a", "b"] and found.messages == ["hit", "on", "off"]
+  expect found.classes
+    == [Class { name: "A", parent: none }, Class { name: "B", parent: ClassId(0) }]
+  expect found.roots == [:uses(ObjectId(1)), :sends(MessageId(0))]
+  expect found.links.row(0)
+    == [:creates(ClassId(1)), :calls(MethodId(1)), :builds(MessageId(1)), :builds(MessageId(2))]
+  expect found.code.row(0) == [1, 2, 255]
+  expect found.links.row(1).is_empty() and found.code.row(1).is_empty()
+  expect found.slots.row(0) == [:object(ObjectId(1)), :number(-5), :nil, :message(MessageId(2))]
+  expect found.objects[1].class == ClassId(1) and found.data.row(1) == [42]
+}
+
+test "a listing from Windows reads the same" {
+  expect read("\u{feff}" + sample.replace("\n", "\r\n")) == read(sample)
+}
+
+test "a mistake is reported with its line" {
+  for (text, expected) in [
+    ("", "line 1: the listing ends with no controller"),
+    ("controller x", "line 1: expected 'controller' on a line by itself"),
+    ("\nklass A", "line 2: no line begins with 'klass'"),
+    ("class A B", "line 1: expected 'class NAME' or 'class NAME < PARENT'"),
+    ("class A < A", "line 1: class A has to be declared before A"),
+    ("class A\nclass A", "line 2: class A is declared twice"),
+    ("method m", "line 1: a method has to follow its class"),
+    ("class A\nobject a A\nmethod m", "line 3: a method has to follow its class"),
+    ("class A\nmethod m n", "line 2: expected 'method NAME'"),
+    ("class A\nmethod m\nmethod m", "line 3: method A.m is declared twice"),
+    ("object a", "line 1: expected 'object LABEL CLASS'"),
+    ("object a A", "line 1: there's no class A"),
+    ("class A\nobject a A\nobject a A", "line 3: object a is declared twice"),
+    ("class A\nsends m", "line 2: this line belongs under a method or the controller"),
+    ("controller\nuses a", "line 2: there's no object a"),
+    ("controller\ncalls m", "line 2: expected CLASS.METHOD, and not 'm'"),
+    (
+      "controller\ncalls B.m\nclass A\nmethod m\nclass B < A",
+      "line 2: class B has no method m of its own",
+    ),
+    ("controller\nbuilds a*", "line 2: 'a*' isn't a name, which has only letters, digits, _ and :"),
+    ("controller\ncode 00", "line 2: only a method has code"),
+    ("controller\nslots 1", "line 2: only an object has slots"),
+    ("controller\ndata 00", "line 2: only an object has data"),
+    ("class A\nmethod m\ncode 123", "line 3: '123' isn't pairs of hex digits"),
+    (
+      "class A\nobject a A\nslots 9223372036854775808",
+      "line 3: '9223372036854775808' isn't nil, a 64-bit integer, an @object or a #message",
+    ),
+  ] {
+    expect problem(text) == expected
+  }
+}
