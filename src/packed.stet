@@ -1,0 +1,252 @@
+// The packed image, which is what the controller loads. A number is an unsigned LEB128 varint,
+// `[x]` is a number and then that many of x, and a name is `[byte]`.
+//
+//   header    the bytes 89 57 4e 57, and the version, 01
+//   totals    the numbers of messages, classes, methods and objects
+//   messages  for each, its name
+//   classes   for each, its name, its parent's number + 1 or else 0, and [method]
+//   objects   for each, its class's number, [slot] and its data, as [byte]
+//   roots     [link]
+//   checksum  the CRC-32 of all of the above, in 4 bytes, lowest first
+//
+//   method    its message's number, [link] and its code, as [byte]
+//   link      8 * target + kind, where 0 to 4 are sends, builds, creates, calls and uses
+//   slot      0 for nil, 1 and then a zigzag varint for a number, 2 * n + 2 for object n, or
+//             2 * n + 3 for message n
+//
+// Things of each kind are numbered from 0, in the order that they appear.
+import crc
+import cursor { Cursor }
+import leb128
+import ./image { Class, ClassId, Image, Link, MessageId, Method, MethodId, Object, ObjectId, Slot }
+
+// No UTF-8 text begins with 0x89, so a listing can't be mistaken for a packed image.
+const magic: [u8; 4] = [0x89, 'W', 'N', 'W']
+const version = 1
+const header_size = 5
+const checksum_size = 4
+
+pub table Problem | message: Str {
+  no_header       | "the header is missing"
+  unknown_version | "this version of the format is unknown"
+  bad_checksum    | "the checksum is wrong, so the file is damaged or cut short"
+  bad_number      | "a number or a length runs past the end, or is too large"
+  bad_name        | "a name is empty, or has a character that names can't have"
+  repeated_name   | "this name is already taken"
+  repeated_method | "the class already has a method for this message"
+  bad_parent      | "a parent has to come before its subclass"
+  bad_reference   | "this refers to something that isn't in the image"
+  wrong_total     | "the totals don't match the contents"
+}
+
+pub data Damaged { offset: Size, problem: Problem }
+
+Damaged is Shown {
+  fn text(self) -> Text { "byte {@offset}: {@problem.message}" }
+}
+
+pub fn is_packed(file: [u8]) -> Bool { file.starts_with(magic) }
+
+pub fn encode(source: Image) -> List<u8> {
+  var out: List<u8> = magic + [version]
+  for total in [
+    source.messages.size,
+    source.classes.size,
+    source.methods.size,
+    source.objects.size,
+  ] {
+    put_number(edit out, total)
+  }
+
+  for name in source.messages { cursor.put_length_prefixed(edit out, name) }
+
+  starts = source.method_starts()
+  for index, class in source.classes {
+    cursor.put_length_prefixed(edit out, class.name)
+    put_number(edit out, if class.parent is some(parent) { Int(parent) + 1 } else { 0 })
+    put_number(edit out, starts[index + 1] - starts[index])
+    for method in starts[index]..starts[index + 1] {
+      put_number(edit out, Int(source.methods[method].message))
+      put_links(edit out, source.links.row(method))
+      cursor.put_length_prefixed(edit out, source.code.row(method))
+    }
+  }
+
+  for index, object in source.objects {
+    put_number(edit out, Int(object.class))
+    put_slots(edit out, source.slots.row(index))
+    cursor.put_length_prefixed(edit out, source.data.row(index))
+  }
+
+  put_links(edit out, source.roots)
+  out.put_le32(crc.crc32(0, out))
+  out
+}
+
+fn put_number(edit out: List<u8>, number: Size) { leb128.put(edit out, u64(number)) }
+
+fn put_links(edit out: List<u8>, links: [Link]) {
+  put_number(edit out, links.size)
+  for link in links {
+    put_number(edit out, match link {
+      :sends(message) => 8 * Int(message)
+      :builds(message) => 8 * Int(message) + 1
+      :creates(class) => 8 * Int(class) + 2
+      :calls(method) => 8 * Int(method) + 3
+      :uses(object) => 8 * Int(object) + 4
+    })
+  }
+}
+
+fn put_slots(edit out: List<u8>, slots: [Slot]) {
+  put_number(edit out, slots.size)
+  for slot in slots {
+    match slot {
+      :nil => put_number(edit out, 0)
+      :number(number) => {
+        put_number(edit out, 1)
+        leb128.put_zigzag(edit out, number)
+      }
+      :object(object) => put_number(edit out, 2 * Int(object) + 2)
+      :message(message) => put_number(edit out, 2 * Int(message) + 3)
+    }
+  }
+}
+
+pub fn decode(file: [u8]) -> Image fails Damaged {
+  require file.size <= image.max_file_size
+
+  if file.size < header_size + checksum_size or not is_packed(file) {
+    fail Damaged { offset: 0, problem: :no_header }
+  }
+
+  if file[magic.size] != version {
+    fail Damaged { offset: magic.size, problem: :unknown_version }
+  }
+
+  end = file.size - checksum_size
+  if crc.crc32(0, file[..end]) != file.load_le32(end) {
+    fail Damaged { offset: end, problem: :bad_checksum }
+  }
+
+  var input = cursor.new(file[..end])
+  read_image(edit input) catch cursor.Error(e) {
+    fail Damaged { offset: e.offset, problem: :bad_number }
+  }
+}
+
+// These come first, so that a reference can be checked before its target has been read.
+data Totals { messages: u32, classes: u32, methods: u32, objects: u32 }
+
+fn read_image(edit input: Cursor) -> Image {
+  _ = input.bytes(header_size)
+  totals = Totals {
+    messages: read_total(edit input),
+    classes: read_total(edit input),
+    methods: read_total(edit input),
+    objects: read_total(edit input),
+  }
+
+  var found = Image {}, names = Set<Text>()
+  for _ in 0..totals.messages { found.messages.push(read_new_name(edit input, edit names)) }
+
+  read_classes(edit input, totals, edit found)
+  for _ in 0..totals.objects {
+    found.objects.push(Object { class: ClassId(read_below(edit input, totals.classes)) })
+    for _ in 0..input.varint_size() { found.slots.push(read_slot(edit input, totals)) }
+    found.slots.end_row()
+    found.data.extend(input.length_prefixed())
+    found.data.end_row()
+  }
+
+  for _ in 0..input.varint_size() { found.roots.push(read_link(edit input, totals)) }
+
+  if found.methods.size != totals.methods or not input.is_at_end() {
+    fail Damaged { offset: input.position(), problem: :wrong_total }
+  }
+
+  found
+}
+
+fn read_classes(edit input: Cursor, totals: Totals, edit found: Image) {
+  var names = Set<Text>()
+  var last_owner = List<ClassId?>.filled(totals.messages, none)  // for each message
+  for index in 0..totals.classes {
+    owner = ClassId(index)
+    name = read_new_name(edit input, edit names)
+    found.classes.push(Class { name, parent: read_parent(edit input, owner) })
+    for _ in 0..input.varint_size() {
+      offset = input.position()
+      message = read_below(edit input, totals.messages)
+      if last_owner[message] == owner { fail Damaged { offset, problem: :repeated_method } }
+      last_owner[message] = owner
+
+      found.methods.push(Method { owner, message: MessageId(message) })
+      for _ in 0..input.varint_size() { found.links.push(read_link(edit input, totals)) }
+      found.links.end_row()
+      found.code.extend(input.length_prefixed())
+      found.code.end_row()
+    }
+  }
+}
+
+// Everything that's counted takes at least a byte, so a small file can't ask for much memory.
+fn read_total(edit input: Cursor) -> u32 {
+  offset = input.position()
+  total = input.varint_size()
+  if total <= input.remaining() and u32.of(total) is some(fitting) { return fitting }
+  fail Damaged { offset, problem: :wrong_total }
+}
+
+fn read_new_name(edit input: Cursor, edit taken: Set<Text>) -> Text {
+  offset = input.position()
+  name = input.length_prefixed().utf8() else fail Damaged { offset, problem: :bad_name }
+  if not image.is_name(name) { fail Damaged { offset, problem: :bad_name } }
+  if not taken.add(name) { fail Damaged { offset, problem: :repeated_name } }
+  name
+}
+
+fn read_parent(edit input: Cursor, child: ClassId) -> ClassId? {
+  offset = input.position()
+  number = input.varint_size()
+  if number > Int(child) { fail Damaged { offset, problem: :bad_parent } }
+  if number == 0 { none } else { ClassId(number - 1) }
+}
+
+fn read_below(edit input: Cursor, total: u32) -> u32 {
+  offset = input.position()
+  in_range(input.varint_size(), total, offset)
+}
+
+fn in_range(target: Size, total: u32, offset: Size) -> u32 {
+  if target >= total { fail Damaged { offset, problem: :bad_reference } }
+  u32(target)
+}
+
+fn read_link(edit input: Cursor, totals: Totals) -> Link {
+  offset = input.position()
+  number = input.varint_size()
+  target = number / 8
+  match number % 8 {
+    0 => :sends(MessageId(in_range(target, totals.messages, offset)))
+    1 => :builds(MessageId(in_range(target, totals.messages, offset)))
+    2 => :creates(ClassId(in_range(target, totals.classes, offset)))
+    3 => :calls(MethodId(in_range(target, totals.methods, offset)))
+    4 => :uses(ObjectId(in_range(target, totals.objects, offset)))
+    else => fail Damaged { offset, problem: :bad_reference }
+  }
+}
+
+fn read_slot(edit input: Cursor, totals: Totals) -> Slot {
+  offset = input.position()
+  number = input.varint_size()
+  if number == 0 { return :nil }
+  if number == 1 { return :number(input.zigzag_varint()) }
+
+  target = number / 2 - 1
+  if number % 2 == 0 {
+    :object(ObjectId(in_range(target, totals.objects, offset)))
+  } else {
+    :message(MessageId(in_range(target, totals.messages, offset)))
+  }
+}
