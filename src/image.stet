@@ -37,6 +37,14 @@ pub data Image {
   data: Rows<u8> = Rows(),     // a row for each object
 }
 
+// An image, and what its author called each object. A packed image leaves those labels out.
+pub data World { image: Image, labels: List<Text> = [] }
+
+// An object with no label goes by its number.
+pub fn World.label(self, id: ObjectId) -> Text {
+  if @labels.is_empty() { "{Int(id)}" } else { @labels[Int(id)] }
+}
+
 // Ids have 32 bits, and everything that has one takes at least a byte of its file.
 pub const max_file_size = (1 << 32) - 1
 

@@ -3,10 +3,9 @@
 // A line may refer to something that's declared further down, so there are two passes. The first
 // numbers the declarations, and the second reads their bodies.
 import codec
-import ./image { Class, ClassId, Image, Link, MessageId, Method, MethodId, Object, ObjectId, Slot }
-
-// An image, and what its author called each object. A packed image leaves those labels out.
-pub data World { image: Image, labels: List<Text> = [] }
+import ./image {
+  Class, ClassId, Image, Link, MessageId, Method, MethodId, Object, ObjectId, Slot, World,
+}
 
 pub data Mistake { line: Int, problem: Text }
 
