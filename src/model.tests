@@ -69,3 +69,44 @@ pub fn lookup(source: Image, class: ClassId, message: MessageId) -> MethodId? {
 
   lookup(source, try source.classes[class].parent, message)
 }
+
+pub data Live {
+  messages: Set<MessageId> = Set(),
+  classes: Set<ClassId> = Set(),
+  methods: Set<MethodId> = Set(),
+  objects: Set<ObjectId> = Set(),
+}
+
+// Applies every rule to everything, until nothing changes.
+pub fn live_in(source: Image) -> Live {
+  var live = Live {}
+  loop {
+    before = copy live
+    var links = copy source.roots
+    for method in before.methods { links.extend(source.links.row(Int(method))) }
+    for link in links {
+      match link {
+        :sends(message) | :builds(message) => live.messages.add(message)
+        :creates(class) => live.classes.add(class)
+        :calls(method) => live.methods.add(method)
+        :uses(object) => live.objects.add(object)
+      }
+    }
+
+    for object in before.objects {
+      live.classes.add(source.objects[object].class)
+      for slot in source.slots.row(Int(object)) {
+        if slot is :object(held) { live.objects.add(held) }
+        if slot is :message(held) { live.messages.add(held) }
+      }
+    }
+
+    for class in before.classes {
+      for message in before.messages {
+        if lookup(source, class, message) is some(method) { live.methods.add(method) }
+      }
+    }
+
+    if live == before { return live }
+  }
+}
