@@ -21,9 +21,7 @@ pub fn plan(source: Image, marks: Marks) -> Plan {
     }
   }
 
-  for index, class in reverse source.classes {
-    if classes[index] and class.parent is some(parent) { classes[Int(parent)] = true }
-  }
+  source.add_ancestors(edit classes)
 
   Plan {
     messages: Numbering(messages),

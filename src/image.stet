@@ -66,6 +66,13 @@ pub fn Image.method_starts(self) -> List<Size> {
   starts
 }
 
+// Given a flag for each class, sets it for every ancestor of a class that has it.
+pub fn Image.add_ancestors(self, edit chosen: [Bool]) {
+  for index, class in reverse @classes {
+    if chosen[index] and class.parent is some(parent) { chosen[Int(parent)] = true }
+  }
+}
+
 expect is_name("at:put:") and is_name("lamp_2") and is_name("7")
 expect not is_name("") and not is_name("a.b") and not is_name("lamp_*") and not is_name("é")
 

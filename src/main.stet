@@ -2,21 +2,32 @@
 import cli
 import io
 import system
+import ./compact
+import ./explain
 import ./image { World }
 import ./listing
+import ./mark
 import ./packed
 import ./show
 
 // Strips a saved object world down to what can run. An image may be a listing or a packed image.
 type Command =
+  // write a packed image of what's live, and say why each method stayed
+  | strip(image: cli.File, Strip)
   | pack(image: cli.File, Pack)  // write a packed image, with nothing dropped
   | show(image: cli.File)        // print an image as a listing
+
+data Strip {
+  out: cli.File,  // where to write the stripped image
+  dropped: Bool,  // also say why each of the other methods went
+}
 
 data Pack {
   out: cli.File,  // where to write the packed image
 }
 
 Command is cli.Cli
+Strip is cli.Cli { out as "-o --out FILE" }
 Pack is cli.Cli { out as "-o --out FILE" }
 
 table Trouble | exit_code: u8 {
@@ -56,16 +67,35 @@ fn save(original: cli.File, out: cli.File, contents: [u8]) {
   }
 }
 
-fn print(text: Str) {
-  io.with_stdout(add => add(text)) catch e {
+fn print(write: fn(fn([u8]) fails io.Error) fails io.Error) {
+  io.with_stdout(write) catch e {
     fail Failure { trouble: :lost_output, message: "the output is incomplete: {e.text()}" }
   }
 }
 
+fn strip(file: cli.File, options: Strip) {
+  world = load(file)
+  marks = mark.mark(world.image)
+  plan = compact.plan(world.image, marks)
+  small = plan.apply(world.image)
+  contents = packed.encode(small)
+
+  // This comes first, so that the image is saved even if the report is piped to `head`.
+  save(file, options.out, contents)
+  print(add => {
+    explain.report(world, marks, plan, options.dropped, line => add(line))
+    add(explain.summary(world.image, small, packed.encode(world.image).size, contents.size))
+  })
+}
+
 fn run(command: Command) {
   match command {
+    :strip(file, options) => strip(file, options)
     :pack(file, options) => save(file, options.out, packed.encode(load(file).image))
-    :show(file) => print(show.listing_of(load(file)))
+    :show(file) => {
+      text = show.listing_of(load(file))
+      print(add => add(text))
+    }
   }
 }
 

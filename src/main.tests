@@ -17,6 +17,30 @@ fn refused(exit_code: Int, message: Str) -> CommandResult {
   CommandResult { exit_code, stderr: "winnow: {message}\n" }
 }
 
+const table_report: Str = embed "../examples/table.report.txt"
+
+test "strip says why each method stayed, and on request why the others went" with scenarios {
+  with_tool(() => {
+    expect run_command("strip table.txt -o small.img --dropped")
+      == CommandResult { stdout: table_report }
+    expect run_command("strip table.txt -o small.img").stdout.lines()
+      == table_report.lines().filter(line => not line.starts_with("dropped"))
+  })
+}
+
+test "a listing and its packed image strip to the same small image" with scenarios {
+  with_tool(() => {
+    expect run_command("strip table.txt -o first.img").exit_code == 0
+    expect run_command("pack table.txt -o full.img").exit_code == 0
+    expect run_command("strip full.img -o second.img").stdout.contains("@1 holds #reset")
+    expect read_file_bytes("second.img") == read_file_bytes("first.img")
+
+    shown = run_command("show second.img").stdout
+    expect shown.contains("class Bumper < Device") and not shown.contains("Magnet")
+    expect read_file_bytes("second.img")?.size == 247
+  })
+}
+
 test "what show prints packs to the same bytes" with scenarios {
   with_tool(() => {
     expect run_command("pack table.txt -o first.img") == CommandResult {}
@@ -40,21 +64,24 @@ test "a bad image is refused, and nothing is written" with scenarios {
 }
 
 test "the original is never overwritten" with scenarios {
+  command = each("pack", "strip")
   with_tool(() => {
-    expect run_command("pack table.txt -o ./table.txt")
+    expect run_command("{command} table.txt -o ./table.txt")
       == refused(2, "./table.txt would overwrite the original")
     expect read_file_bytes("table.txt") == table_listing
   })
 }
 
 test "whatever fails, the output is the old file or the new one" with scenarios {
+  command = each("pack", "strip")
   with_tool(() => {
     write_file("out", "an earlier image")
-    check_all_or_nothing("pack table.txt -o out")
+    check_all_or_nothing("{command} table.txt -o out")
   })
 }
 
 table Concurrent | arguments: Str {
+  strip          | "strip table.txt -o out"
   pack           | "pack table.txt -o out"
   show           | "show out"
 }

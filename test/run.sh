@@ -23,6 +23,10 @@ expect_exit 0 "$PROGRAM" pack in.txt -o full.img
 expect_exit 0 "$PROGRAM" show full.img
 expect_text out 'method unused'
 
+expect_exit 0 "$PROGRAM" strip full.img -o small.img
+expect_text out 'kept A.m (0 -> 0): the controller sends #m, and the controller creates A'
+expect_text out 'methods   2 -> 1'
+
 # The original is safe under another name too.
 cp in.txt before.txt
 ln -s in.txt soft
