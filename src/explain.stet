@@ -1,7 +1,7 @@
 // Says in words why each method stayed or went. As in a listing, #hit is a message and @table is an
 // object.
 import ./compact { Plan }
-import ./image { ClassId, Image, MethodId, World }
+import ./image { ClassId, Image, MessageId, MethodId, World }
 import ./mark { Actor, Marks, Step, Thing }
 
 // Passes `add` a line for each method that stays, and for each that goes if `with_dropped` is true.
@@ -36,6 +36,51 @@ pub fn summary(before: Image, after: Image, size_before: Size, size_after: Size)
     """
 }
 
+// Returns the whole chain of reasons for one method, from the controller on, or why it's dropped.
+pub fn why(world: World, marks: Marks, id: MethodId) -> Text {
+  name = world.image.method_name(id)
+  last = marks.step_of(:method(id)) else {
+    has_heir = classes_with_live_heirs(world.image, marks)
+    return "{name} is dropped: {why_dropped(world.image, marks, has_heir, id)}\n"
+  }
+
+  // A step relies only on earlier ones, so one sweep backward finds all that the last one needs.
+  var needed = Set.of([Thing.method(id)]), chain = List<Step>()
+  for step in reverse marks.steps[..Int(last) + 1] {
+    if needed.has(step.thing) {
+      needed.extend(grounds(world.image, step))
+      chain.push(step)
+    }
+  }
+
+  var out = "{name} is kept:\n"
+  for step in reverse chain {
+    out.add("  ")
+    add_step(edit out, world, step)
+    out.add("\n")
+  }
+
+  out
+}
+
+// Returns the things that have to be live for this step to hold.
+fn grounds(source: Image, step: Step) -> List<Thing> {
+  match step.cause {
+    :sent_by(actor)
+      | :built_by(actor)
+      | :created_by(actor)
+      | :called_by(actor)
+      | :used_by(actor) => if actor is :method(id) { [:method(id)] } else { [] }
+    :held_by(object) | :class_of(object) => [:object(object)]
+    :received_by(class) => [:class(class), :message(message_of(source, step))]
+  }
+}
+
+fn message_of(source: Image, step: Step) -> MessageId {
+  :method(id) = step.thing else panic("only a method has a receiver")
+  source.methods[id].message
+}
+
 fn step_for(marks: Marks, thing: Thing) -> Step {
   marks.steps[marks.step_of(thing) else panic("only live things are explained")]
 }
@@ -60,7 +105,10 @@ fn add_step(edit out: Text, world: World, step: Step) {
     :used_by(actor) => out.add("{actor_name(world, actor)} uses ")
     :held_by(holder) => out.add("@{world.label(holder)} holds ")
     :class_of(object) => out.add("@{world.label(object)} is an instance of ")
-    :received_by(class) => out.add("{world.image.classes[class].name} answers with ")
+    :received_by(class) => {
+      message = world.image.messages[message_of(world.image, step)]
+      out.add("{world.image.classes[class].name} answers #{message} with ")
+    }
   }
 
   match step.thing {

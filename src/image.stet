@@ -58,6 +58,17 @@ pub fn Image.method_name(self, id: MethodId) -> Text {
   "{@classes[method.owner].name}.{@messages[method.message]}"
 }
 
+// Undoes `method_name`.
+pub fn Image.find_method(self, name: Str) -> MethodId? {
+  (class_name, message_name) = name.cut('.')
+  wanted = Method {
+    owner: ClassId(try @classes.find_where(class => class.name == class_name)),
+    message: MessageId(try @messages.find_where(message => message == message_name)),
+  }
+
+  MethodId(try @methods.find(wanted))
+}
+
 // Returns where each class's methods start, and then the number of methods.
 pub fn Image.method_starts(self) -> List<Size> {
   var starts = List<Size>()
@@ -85,5 +96,6 @@ test "classes with no methods have empty ranges" {
   }
 
   expect image.method_starts() == [0, 0, 1, 1]
-  expect image.method_name(MethodId(0)) == "B.hit"
+  expect image.method_name(MethodId(0)) == "B.hit" and image.find_method("B.hit") == MethodId(0)
+  expect image.find_method(each("A.hit", "B.miss", "D.hit", "B", "")) is none
 }

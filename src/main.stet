@@ -14,8 +14,9 @@ import ./show
 type Command =
   // write a packed image of what's live, and say why each method stayed
   | strip(image: cli.File, Strip)
-  | pack(image: cli.File, Pack)  // write a packed image, with nothing dropped
-  | show(image: cli.File)        // print an image as a listing
+  | why(image: cli.File, method: Text)  // trace one CLASS.METHOD back to the controller
+  | pack(image: cli.File, Pack)         // write a packed image, with nothing dropped
+  | show(image: cli.File)               // print an image as a listing
 
 data Strip {
   out: cli.File,  // where to write the stripped image
@@ -73,6 +74,8 @@ fn print(write: fn(fn([u8]) fails io.Error) fails io.Error) {
   }
 }
 
+fn print_text(text: Str) { print(add => add(text)) }
+
 fn strip(file: cli.File, options: Strip) {
   world = load(file)
   marks = mark.mark(world.image)
@@ -88,14 +91,20 @@ fn strip(file: cli.File, options: Strip) {
   })
 }
 
+fn why(file: cli.File, name: Str) -> Text {
+  world = load(file)
+  id = world.image.find_method(name)
+    else fail Failure { trouble: :bad_request, message: "{file.text()} has no method {name}" }
+
+  explain.why(world, mark.mark(world.image), id)
+}
+
 fn run(command: Command) {
   match command {
     :strip(file, options) => strip(file, options)
+    :why(file, method) => print_text(why(file, method))
     :pack(file, options) => save(file, options.out, packed.encode(load(file).image))
-    :show(file) => {
-      text = show.listing_of(load(file))
-      print(add => add(text))
-    }
+    :show(file) => print_text(show.listing_of(load(file)))
   }
 }
 

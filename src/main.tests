@@ -41,6 +41,29 @@ test "a listing and its packed image strip to the same small image" with scenari
   })
 }
 
+test "why traces a method back to the controller" with scenarios {
+  with_tool(() => {
+    expect run_command("why table.txt Device.off").stdout == """
+      Device.off is kept:
+        the controller uses @table
+        @table holds @left_bumper
+        @table holds #reset
+        @left_bumper is an instance of Bumper
+        Bumper answers #reset with Bumper.reset
+        Bumper.reset calls Device.reset
+        Device.reset sends #off
+        Bumper answers #off with Device.off
+
+      """
+    expect run_command("why table.txt Device.hit") == CommandResult {
+      stdout: "Device.hit is dropped: it's overridden for every live receiver\n",
+    }
+
+    expect run_command("why table.txt Bumper.off")
+      == refused(2, "table.txt has no method Bumper.off")
+  })
+}
+
 test "what show prints packs to the same bytes" with scenarios {
   with_tool(() => {
     expect run_command("pack table.txt -o first.img") == CommandResult {}
