@@ -115,6 +115,7 @@ fn put_slots(edit out: List<u8>, slots: [Slot]) {
 
 pub fn decode(file: [u8]) -> Image fails Damaged {
   require file.size <= image.max_file_size
+  claim never panics
 
   if file.size < header_size + checksum_size or not is_packed(file) {
     fail Damaged { offset: 0, problem: :no_header }
