@@ -2,6 +2,7 @@
 import ./image { Class, ClassId, Image, Link, MessageId, Method, MethodId, Object, ObjectId, Slot }
 import ./mark { Marks }
 import ./numbering { Numbering }
+import ./same_answers { is_renumbered }
 
 // What stays, and its new numbers.
 pub data Plan { messages: Numbering, classes: Numbering, methods: Numbering, objects: Numbering }
@@ -32,6 +33,8 @@ pub fn plan(source: Image, marks: Marks) -> Plan {
 }
 
 pub fn Plan.apply(self, source: Image) -> Image {
+  claim is_renumbered(self, source, result)
+
   var small = Image {
     messages: @messages.old_numbers.map(index => source.messages[index]),
     classes: @classes.old_numbers.map(index => @class(source.classes[index])),

@@ -1,0 +1,101 @@
+// The proof that renumbering doesn't change what a message finds. None of this is in the program.
+import ./compact { Plan }
+import ./image { Image }
+import ./numbering { Numbering }
+
+// Whether the thing that's now `new_number` was `old_number` in the original.
+spec fn was(numbering: Numbering, new_number: Int, old_number: Int) -> Bool {
+  0 <= new_number < numbering.old_numbers.size and numbering.old_numbers[new_number] == old_number
+}
+
+// Whether `small` has just the names, classes and methods that the plan keeps, related as before.
+pub spec fn is_renumbered(plan: Plan, source: Image, small: Image) -> Bool {
+  small.messages.size == plan.messages.old_numbers.size
+    and small.classes.size == plan.classes.old_numbers.size
+    and small.methods.size == plan.methods.old_numbers.size
+    and (every now, before in plan.messages.old_numbers {
+      before < source.messages.size and small.messages[now] == source.messages[before]
+    })
+    and (every now, before in plan.classes.old_numbers {
+      before < source.classes.size
+        and small.classes[now].name == source.classes[before].name
+        and match source.classes[before].parent {
+          some(parent) => small.classes[now].parent is some(new_parent)
+            and was(plan.classes, Int(new_parent), Int(parent))
+          none => small.classes[now].parent is none
+        }
+    })
+    and (every now, before in plan.methods.old_numbers {
+      before < source.methods.size
+        and was(plan.classes, Int(small.methods[now].owner), Int(source.methods[before].owner))
+        and was(plan.messages, Int(small.methods[now].message), Int(source.methods[before].message))
+    })
+}
+
+spec fn defines(world: Image, class: Int, message: Int, method: Int) -> Bool {
+  0 <= method < world.methods.size
+    and Int(world.methods[method].owner) == class
+    and Int(world.methods[method].message) == message
+}
+
+// Whether an instance of the class runs this method when it's sent the message.
+pub spec fn answers(world: Image, class: Int, message: Int, method: Int) -> Bool {
+  decreases class
+
+  if not 0 <= class < world.classes.size { return false }
+  if any own in 0..world.methods.size { defines(world, class, message, own) } {
+    return defines(world, class, message, method)
+  }
+
+  world.classes[class].parent is some(parent)
+    and Int(parent) < class
+    and answers(world, Int(parent), message, method)
+}
+
+// If the method that answered is kept, then it still answers, however far up it's inherited from.
+pub proof fn kept_method_still_answers(
+  plan: Plan,
+  source: Image,
+  small: Image,
+  class: Size,
+  message: Size,
+  method: Size,
+) {
+  require is_renumbered(plan, source, small)
+  require class < small.classes.size, message < small.messages.size, method < small.methods.size
+  require answers(
+    source,
+    plan.classes.old_numbers[class],
+    plan.messages.old_numbers[message],
+    plan.methods.old_numbers[method],
+  )
+  claim answers(small, class, message, method)
+  decreases class
+
+  if Int(small.methods[method].owner) != class and small.classes[class].parent is some(parent) {
+    kept_method_still_answers(plan, source, small, Int(parent), message, method)
+  }
+}
+
+// If nothing answered, then nothing does.
+pub proof fn no_answer_appears(
+  plan: Plan,
+  source: Image,
+  small: Image,
+  class: Size,
+  message: Size,
+  method: Size,
+) {
+  require is_renumbered(plan, source, small)
+  require class < small.classes.size, message < small.messages.size
+  require every other in 0..source.methods.size {
+    not answers(source, plan.classes.old_numbers[class], plan.messages.old_numbers[message], other)
+  }
+
+  claim not answers(small, class, message, method)
+  decreases class
+
+  if small.classes[class].parent is some(parent) and Int(parent) < class {
+    no_answer_appears(plan, source, small, Int(parent), message, method)
+  }
+}
