@@ -10,12 +10,37 @@ pub data Plan { messages: Numbering, classes: Numbering, methods: Numbering, obj
 // A little more stays than is live. A method that's only called still needs its name and its class,
 // and a class needs its ancestors to inherit through, even if those have no instances or methods.
 pub fn plan(source: Image, marks: Marks) -> Plan {
+  // Just the marked methods and objects stay, and so does each marked message and class.
+  claim every i in 0..source.methods.size {
+    result.methods.keeps(i) == marks.is_live(:method(MethodId(i)))
+  }
+
+  claim every i in 0..source.objects.size {
+    result.objects.keeps(i) == marks.is_live(:object(ObjectId(i)))
+  }
+
+  claim every i in 0..source.messages.size {
+    if marks.is_live(:message(MessageId(i))) { result.messages.keeps(i) }
+  }
+
+  claim every i in 0..source.classes.size {
+    if marks.is_live(:class(ClassId(i))) { result.classes.keeps(i) }
+  }
+
   var messages = List.filled_by(source.messages.size, i => marks.is_live(:message(MessageId(i))))
   var classes = List.filled_by(source.classes.size, i => marks.is_live(:class(ClassId(i))))
   methods = List.filled_by(source.methods.size, i => marks.is_live(:method(MethodId(i))))
   objects = List.filled_by(source.objects.size, i => marks.is_live(:object(ObjectId(i))))
 
   for index, method in source.methods {
+    invariant every i in 0..messages.size {
+      if marks.is_live(:message(MessageId(i))) { messages[i] }
+    }
+
+    invariant every i in 0..classes.size {
+      if marks.is_live(:class(ClassId(i))) { classes[i] }
+    }
+
     if methods[index] {
       messages[Int(method.message)] = true
       classes[Int(method.owner)] = true

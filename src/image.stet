@@ -79,6 +79,10 @@ pub fn Image.method_starts(self) -> List<Size> {
 
 // Given a flag for each class, sets it for every ancestor of a class that has it.
 pub fn Image.add_ancestors(self, edit chosen: [Bool]) {
+  claim every index, was_chosen in old chosen {
+    if was_chosen { chosen[index] }
+  }
+
   for index, class in reverse @classes {
     if chosen[index] and class.parent is some(parent) { chosen[Int(parent)] = true }
   }

@@ -57,6 +57,8 @@ fn bad_image(file: cli.File, reason: Str) -> Failure {
 
 // Even packing loses labels and comments, so no command may replace the file that it read.
 fn save(original: cli.File, out: cli.File, contents: [u8]) {
+  claim before io.save(target, _) { io.is_same_file(original.path(), target) returned false }
+
   {
     if io.is_same_file(original.path(), out.path()) {
       fail Failure { trouble: :bad_request, message: "{out.text()} would overwrite the original" }
@@ -109,6 +111,8 @@ fn run(command: Command) {
 }
 
 fn main() -> u8 {
+  claim never uses files except [files.read, save]
+
   command = cli.read<Command>("winnow") catch e { return cli.report(e) }
   run(command) catch e {
     return io.report(e.trouble.exit_code, "winnow: {system.unquoted_line(e.message)}")

@@ -22,7 +22,7 @@ pub type Numbering {
 pub fn Numbering.new(is_kept: [Bool]) -> Numbering {
   require is_kept.size <= u32.max_value()
   claim result.new_numbers.size == is_kept.size
-  claim every index, keep in is_kept { keep == (result.new_numbers[index] is not none) }
+  claim every index, keep in is_kept { keep == result.keeps(index) }
 
   var old_numbers = List<u32>(), new_numbers = List<u32?>()
   for index, keep in is_kept {
@@ -35,6 +35,10 @@ pub fn Numbering.new(is_kept: [Bool]) -> Numbering {
   }
 
   Numbering { old_numbers, new_numbers }
+}
+
+pub spec fn Numbering.keeps(self, old_number: Int) -> Bool {
+  0 <= old_number < @new_numbers.size and @new_numbers[old_number] is not none
 }
 
 pub fn Numbering.of(self, old_number: u32) -> u32 {
