@@ -13,3 +13,16 @@
 5. Each method that stays has a true explanation, which leads back to the controller.
 6. A damaged image is refused, and never crashes the command.
 7. My original image is never overwritten, and I never get half of a new one.
+
+## Other rules
+- A class has at most one parent, and there may be several classes with none.
+- A live message that a live class doesn't understand isn't an error, and has no fallback. If the controller has a handler for that, it has to list it under `sends`.
+- `calls` names the class that defines the method, and not one that inherits it. It makes neither that class nor that message live.
+- A class with no instances stays if a kept method belongs to it or a kept class descends from it. That alone keeps none of its methods.
+- `builds` takes whole names, and no patterns.
+- A listing with no `controller` line is refused. If it has several, their lists are joined.
+- Where a method has several reasons to stay, the first that's found is given.
+- A packed image has no object labels, so its objects are shown by number, as in `@3`.
+- The report's `bytes` line compares packed sizes, even if the input was a listing.
+- `-o` replaces an existing file, unless that's the input. The image is saved before the report is printed.
+- An input has to be smaller than 4 GiB, since things are numbered in 32 bits.
