@@ -63,13 +63,21 @@ fn each_line<E>(text: [u8], visit: fn(Int, [u8], [[u8]]) fails E) {
   }
 }
 
+const max_quoted_bytes = 40
+
+// A file that isn't a listing at all may be one enormous word, so a message shows just its start.
+fn quoted(word: [u8]) -> Text {
+  ellipsis = if word.size > max_quoted_bytes { "..." } else { "" }
+  "'{word.first_items(max_quoted_bytes).utf8_lossy()}{ellipsis}'"
+}
+
 fn Reader.mistake(self, take problem: Text) -> Mistake { Mistake { line: @line, problem } }
 
 fn Reader.name(self, word: [u8]) -> Str {
   from word
 
   if image.is_name(word) and word.utf8() is some(name) { return name }
-  fail @mistake("'{word.utf8_lossy()}' isn't a name, which has only letters, digits, _ and :")
+  fail @mistake("{quoted(word)} isn't a name, which has only letters, digits, _ and :")
 }
 
 // The first pass.
@@ -162,7 +170,7 @@ fn Reader.fill(edit self, keyword: [u8], words: [[u8]]) {
       if @section != :object { fail @mistake("only an object has data") }
       for word in words { @world.image.data.extend(@hex(word)) }
     }
-    else => fail @mistake("no line begins with '{keyword.utf8_lossy()}'")
+    else => fail @mistake("no line begins with {quoted(keyword)}")
   }
 }
 
@@ -209,7 +217,7 @@ fn Reader.object(self, word: [u8]) -> ObjectId {
 
 fn Reader.method(self, word: [u8]) -> MethodId {
   (class_word, some(message_word)) =
-    word.cut('.') else fail @mistake("expected CLASS.METHOD, and not '{word.utf8_lossy()}'")
+    word.cut('.') else fail @mistake("expected CLASS.METHOD, and not {quoted(word)}")
 
   owner = @class(class_word)
   name = @name(message_word)
@@ -225,9 +233,9 @@ fn Reader.slot(edit self, word: [u8]) -> Slot {
   if word.strip_prefix("#") is some(name) { return :message(@message(name)) }
   if word == "nil".bytes { return :nil }
   if word.to_int() is some(number) { return :number(number) }
-  fail @mistake("'{word.utf8_lossy()}' isn't nil, a 64-bit integer, an @object or a #message")
+  fail @mistake("{quoted(word)} isn't nil, a 64-bit integer, an @object or a #message")
 }
 
 fn Reader.hex(self, word: [u8]) -> List<u8> {
-  codec.from_hex(word) else fail @mistake("'{word.utf8_lossy()}' isn't pairs of hex digits")
+  codec.from_hex(word) else fail @mistake("{quoted(word)} isn't pairs of hex digits")
 }

@@ -76,3 +76,8 @@ test "a mistake is reported with its line" {
     expect problem(text) == expected
   }
 }
+
+test "a file that's one long word gets a short message" {
+  start = "x".repeat(40)
+  expect problem("x".repeat(5000)) == "line 1: no line begins with '{start}...'"
+}
