@@ -8,47 +8,62 @@ import ./show
 
 fn stripped(source: Image) -> Image { plan(source, mark.mark(source)).apply(source) }
 
-fn answer(source: Image, class_name: Str, message_name: Str) -> Text? {
-  class = source.classes.find_where(each => each.name == class_name) else panic("a class is lost")
-  message = source.messages.find_where(each => each == message_name) else panic("a name is lost")
-  method = try model.lookup(source, ClassId(class), MessageId(message))
-  "{source.method_name(method)} {codec.hex(source.code.row(Int(method)))}"
+// What each class runs for each message that it understands, by their names.
+fn answers_by_name(source: Image) -> Map<Text, Map<Text, Text>> {
+  answers = model.answers_in(source)
+  var by_name = Map<Text, Map<Text, Text>>()
+  for id: ClassId, class in source.classes {
+    by_name[class.name] = Map.of_pairs(
+      answers[id].map(
+        (message, method) => (
+          copy source.messages[message],
+          "{source.method_name(method)} {codec.hex(source.code.row(Int(method)))}",
+        )
+      )
+    )
+  }
+
+  by_name
 }
 
 test "every live class answers every live message as before, or still doesn't" {
   for seed in 0..2000 {
     source = model.random_image(seed)
     small = packed.decode(packed.encode(stripped(source)))
-    live = model.live_in(source)
+    (live, before, after) = (model.live_in(source), answers_by_name(source), answers_by_name(small))
+    expect live.messages.all(message => small.messages.has(source.messages[message]))
     for class in live.classes {
+      class_name = source.classes[class].name
+      (did, does) = (try before.get(class_name), try after.get(class_name))
       for message in live.messages {
-        (class_name, message_name) = (source.classes[class].name, source.messages[message])
-        expect answer(small, class_name, message_name) == answer(source, class_name, message_name)
+        expect does.get(source.messages[message]) == did.get(source.messages[message])
       }
     }
   }
 }
 
-fn describe_links(source: Image, links: [Link]) -> List<Text> {
+fn describe_links(world: World, links: [Link]) -> List<Text> {
   links.map(link => match link {
-    :sends(id) => "sends {source.messages[id]}"
-    :builds(id) => "builds {source.messages[id]}"
-    :creates(id) => "creates {source.classes[id].name}"
-    :calls(id) => "calls {source.method_name(id)}"
-    :uses(id) => "uses {codec.hex(source.data.row(Int(id)))}"
+    :sends(id) => "sends {world.image.messages[id]}"
+    :builds(id) => "builds {world.image.messages[id]}"
+    :creates(id) => "creates {world.image.classes[id].name}"
+    :calls(id) => "calls {world.image.method_name(id)}"
+    :uses(id) => "uses {world.label(id)}"
   })
 }
 
-fn describe_method(source: Image, index: Int) -> Text {
-  links = describe_links(source, source.links.row(index))
+fn describe_method(world: World, index: Int) -> Text {
+  source = world.image
+  links = describe_links(world, source.links.row(index))
   "{source.method_name(MethodId(index))} {codec.hex(source.code.row(index))} {links}"
 }
 
-fn describe_object(source: Image, index: Int) -> Text {
+fn describe_object(world: World, index: Int) -> Text {
+  source = world.image
   slots = source.slots.row(index).map(slot => match slot {
     :nil => "nil"
     :number(number) => "{number}"
-    :object(id) => "@{codec.hex(source.data.row(Int(id)))}"
+    :object(id) => "@{world.label(id)}"
     :message(id) => "#{source.messages[id]}"
   })
 
@@ -57,14 +72,17 @@ fn describe_object(source: Image, index: Int) -> Text {
 
 test "just the live methods and objects stay, and refer to what they did before" {
   for seed in 0..2000 {
-    source = model.random_image(seed)
-    small = stripped(source)
-    live = model.live_in(source)
-    expect describe_links(small, small.roots) == describe_links(source, source.roots)
-    expect List.filled_by(small.methods.size, index => describe_method(small, index))
+    source = World { image: model.random_image(seed) }
+    live = model.live_in(source.image)
+
+    // Objects have no names, so each that stays is labeled with the number that it should have had.
+    objects = live.objects.keys().sorted()
+    small = World { image: stripped(source.image), labels: objects.map(id => "{Int(id)}") }
+    expect describe_links(small, small.image.roots) == describe_links(source, source.image.roots)
+    expect List.filled_by(small.image.methods.size, index => describe_method(small, index))
       == live.methods.keys().sorted().map(id => describe_method(source, Int(id)))
-    expect List.filled_by(small.objects.size, index => describe_object(small, index))
-      == live.objects.keys().sorted().map(id => describe_object(source, Int(id)))
+    expect List.filled_by(small.image.objects.size, index => describe_object(small, index))
+      == objects.map(id => describe_object(source, Int(id)))
   }
 }
 
@@ -84,11 +102,15 @@ test "no class or name stays unless something needs it" {
   }
 }
 
-test "a stripped image survives both formats, and has nothing more to lose" {
+test "an image survives both formats, and once stripped has nothing more to lose" {
   for seed in 0..1000 {
-    small = stripped(model.random_image(seed))
-    expect packed.decode(packed.encode(small)) == small
-    expect listing.read(show.listing_of(World { image: small })).image == small
+    source = model.random_image(seed)
+    small = stripped(source)
+    for saved in [source, small] {
+      expect packed.decode(packed.encode(saved)) == saved
+      expect listing.read(show.listing_of(World { image: saved })).image == saved
+    }
+
     expect stripped(small) == small
   }
 }

@@ -27,9 +27,10 @@ fn true_sentences(source: Image) -> Map<Text, (List<Text>, Text)> {
     }
   }
 
+  answers = model.answers_in(source)
   for class_id: ClassId, class in source.classes {
-    for message_id: MessageId, message in source.messages {
-      method = source.method_name(model.lookup(source, class_id, message_id) else continue)
+    for message_id, method_id in answers[class_id] {
+      (message, method) = (source.messages[message_id], source.method_name(method_id))
       all["{class.name} answers #{message} with {method}"] = ([class.name, "#{message}"], method)
     }
   }
@@ -81,11 +82,12 @@ test "the reason for dropping a method is true" {
   for seed in 0..300 {
     source = model.random_image(seed)
     (world, marks, live) = (World { image: source }, mark.mark(source), model.live_in(source))
+    answers = model.answers_in(source)
     for id: MethodId, method in source.methods {
       if live.methods.has(id) { continue }
       text = why(world, marks, id)
       has_heir = live.classes.any(class => descends(source, class, method.owner))
-      has_receiver = live.classes.any(class => model.lookup(source, class, method.message) == id)
+      has_receiver = live.classes.any(class => answers[class].get(method.message) == id)
       expect text.contains("no live code asks") == not live.messages.has(method.message)
       expect text.contains("no live object") == not has_heir
       expect text.contains("overridden") == (has_heir and not has_receiver)

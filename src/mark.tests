@@ -100,7 +100,7 @@ fn links_of(source: Image, actor: Actor) -> List<Link> {
   if actor is :method(id) { copy source.links.row(Int(id)) } else { source.roots }
 }
 
-fn is_true(source: Image, step: Step, earlier: Set<Thing>) -> Bool {
+fn is_true(source: Image, answers: model.Answers, step: Step, earlier: Set<Thing>) -> Bool {
   (actor, link) = match (step.thing, step.cause) {
     (:message(id), :sent_by(by)) => (by, Link.sends(id))
     (:message(id), :built_by(by)) => (by, Link.builds(id))
@@ -117,7 +117,7 @@ fn is_true(source: Image, step: Step, earlier: Set<Thing>) -> Bool {
       message = source.methods[id].message
       return earlier.has(:class(class))
         and earlier.has(:message(message))
-        and model.lookup(source, class, message) == id
+        and answers[class].get(message) == id
     }
     else => return false
   }
@@ -129,9 +129,10 @@ fn is_true(source: Image, step: Step, earlier: Set<Thing>) -> Bool {
 test "each step is true, and relies only on earlier ones" {
   for seed in 0..2000 {
     source = model.random_image(seed)
+    answers = model.answers_in(source)
     var earlier = Set<Thing>()
     for step in mark(source).steps {
-      expect is_true(source, step, earlier)
+      expect is_true(source, answers, step, earlier)
       earlier.add(step.thing)
     }
   }

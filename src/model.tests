@@ -3,43 +3,69 @@
 import random { Rng }
 import ./image { Class, ClassId, Image, Link, MessageId, Method, MethodId, Object, ObjectId, Slot }
 
-// There are few messages, so that overrides are common. Each method's code and each object's data
-// is its original number, so that it can be recognized after renumbering.
+// The most that a world has of each thing. `links` is for each method, and `slots` for each object.
+data Scale { messages: Int, classes: Int, objects: Int, links: Int, slots: Int, roots: Int }
+
+// With so few messages, overrides are common, and a failure is easy to read.
+const small = Scale { messages: 6, classes: 14, objects: 6, links: 3, slots: 2, roots: 6 }
+
+// Here numbers take several bytes when they're packed, and the dispatch tree has many levels.
+const large = Scale { messages: 300, classes: 300, objects: 400, links: 3, slots: 4, roots: 150 }
+
+// One seed in 50 gives a large world.
 pub fn random_image(seed: Int) -> Image {
+  scale = if seed % 50 == 49 { large } else { small }
   var rng = random.new(seed), made = Image {}
-  made.messages = List.filled_by(1 + rng.below(6), index => "m{index}")
-  for index in 0..1 + rng.below(14) {
-    is_root = index == 0 or rng.chance(0.1)
-    parent: ClassId? = if is_root { none } else { ClassId(max(rng.below(index), rng.below(index))) }
-    made.classes.push(Class { name: "C{index}", parent })
-
-    var messages = List.filled_by(made.messages.size, number => MessageId(number))
-    rng.shuffle(edit messages)
-    for message in messages {
-      if rng.chance(0.4) { made.methods.push(Method { owner: ClassId(index), message }) }
-    }
-  }
-
-  for _ in 0..rng.below(7) {
+  made.messages = List.filled_by(1 + rng.below(scale.messages), index => "m{index}")
+  add_classes(edit rng, edit made, 1 + rng.below(scale.classes))
+  for _ in 0..rng.below(scale.objects + 1) {
     made.objects.push(Object { class: ClassId(rng.below(made.classes.size)) })
   }
 
-  for index in 0..made.methods.size {
-    for _ in 0..rng.below(4) { made.links.push(random_link(edit rng, made)) }
+  for _ in made.methods {
+    for _ in 0..rng.below(scale.links + 1) { made.links.push(random_link(edit rng, made)) }
     made.links.end_row()
-    made.code.push(u8(index))
+    made.code.extend(random_bytes(edit rng))
     made.code.end_row()
   }
 
-  for index in 0..made.objects.size {
-    for _ in 0..rng.below(3) { made.slots.push(random_slot(edit rng, made)) }
+  for _ in made.objects {
+    for _ in 0..rng.below(scale.slots + 1) { made.slots.push(random_slot(edit rng, made)) }
     made.slots.end_row()
-    made.data.push(u8(index))
+    made.data.extend(random_bytes(edit rng))
     made.data.end_row()
   }
 
-  for _ in 0..rng.below(7) { made.roots.push(random_link(edit rng, made)) }
+  for _ in 0..rng.below(scale.roots + 1) { made.roots.push(random_link(edit rng, made)) }
   made
+}
+
+// A world's classes may be a bush, a few long lines of inheritance or anything between.
+fn add_classes(edit rng: Rng, edit made: Image, count: Int) {
+  (lineal, rootless) = (rng.float(), 0.2 * rng.float().powi(2))
+  for index in 0..count {
+    parent: ClassId? = if index == 0 or rng.chance(rootless) {
+      none
+    } else if rng.chance(lineal) {
+      ClassId(index - 1)
+    } else {
+      ClassId(rng.below(index))
+    }
+
+    made.classes.push(Class { name: "C{index}", parent })
+
+    // The first few messages are popular, so that a large world has overrides too.
+    var messages = List.filled_by(made.messages.size, number => MessageId(number))
+    messages.retain(id => rng.chance(if Int(id) < small.messages { 0.4 } else { 0.01 }))
+    rng.shuffle(edit messages)
+    for message in messages { made.methods.push(Method { owner: ClassId(index), message }) }
+  }
+}
+
+// These may be empty, or so long that their length takes two bytes.
+fn random_bytes(edit rng: Rng) -> List<u8> {
+  count = rng.below(if rng.chance(0.02) { 300 } else { 5 })
+  rng.bytes(count)
 }
 
 fn random_link(edit rng: Rng, made: Image) -> Link {
@@ -55,19 +81,27 @@ fn random_link(edit rng: Rng, made: Image) -> Link {
 fn random_slot(edit rng: Rng, made: Image) -> Slot {
   match rng.below(5) {
     0 => :nil
-    1 => :number(rng.between(-200, 200))
+    1 => :number(Int.wrap(rng.next()) >> rng.below(64))
     2 => :message(MessageId(rng.below(made.messages.size)))
     else => :object(ObjectId(rng.below(made.objects.size)))
   }
 }
 
-// Returns the method that an instance of `class` runs when it's sent `message`.
-pub fn lookup(source: Image, class: ClassId, message: MessageId) -> MethodId? {
-  for id: MethodId, method in source.methods {
-    if method.owner == class and method.message == message { return id }
+// For each class, the method that an instance runs for each message that it understands.
+pub type Answers = SideTable<ClassId, Map<MessageId, MethodId>>
+
+pub fn answers_in(source: Image) -> Answers {
+  var answers: Answers = SideTable()
+  for class_id: ClassId, class in source.classes {
+    var own = if class.parent is some(parent) { copy answers[parent] } else { Map() }
+    for id: MethodId, method in source.methods {
+      if method.owner == class_id { own[method.message] = id }
+    }
+
+    answers.push(own)
   }
 
-  lookup(source, try source.classes[class].parent, message)
+  answers
 }
 
 pub data Live {
@@ -79,6 +113,7 @@ pub data Live {
 
 // Applies every rule to everything, until nothing changes.
 pub fn live_in(source: Image) -> Live {
+  answers = answers_in(source)
   var live = Live {}
   loop {
     before = copy live
@@ -103,10 +138,20 @@ pub fn live_in(source: Image) -> Live {
 
     for class in before.classes {
       for message in before.messages {
-        if lookup(source, class, message) is some(method) { live.methods.add(method) }
+        if answers[class].get(message) is some(method) { live.methods.add(method) }
       }
     }
 
     if live == before { return live }
   }
+}
+
+test "some generated worlds keep hundreds of each thing, and drop some of each too" {
+  expect List.filled_by(40, index => random_image(50 * index + 49)).any(source => {
+    live = live_in(source)
+    128 < live.messages.size < source.messages.size
+      and 128 < live.classes.size < source.classes.size
+      and 128 < live.methods.size < source.methods.size
+      and 128 < live.objects.size < source.objects.size
+  })
 }
