@@ -1,4 +1,5 @@
 // These read the printed words, as a user would, and check them against the image.
+import ./compact
 import ./image { Link, ObjectId }
 import ./model
 
@@ -69,6 +70,50 @@ test "each line of a chain is true and follows from those above, and the last is
       }
 
       expect shown.last() == source.method_name(id)
+    }
+  }
+}
+
+fn report_lines(world: World, marks: Marks, plan: Plan, with_dropped: Bool) -> List<Text> {
+  var text = ""
+  report(world, marks, plan, with_dropped, line => text.add(line))
+  text.lines().map(line => "{line}")
+}
+
+test "the report has a line for each method, with its true numbers and a true reason" {
+  for seed in 0..300 {
+    source = model.random_image(seed)
+    (world, marks, sentences) = (World { image: source }, mark.mark(source), true_sentences(source))
+    (live, plan) = (model.live_in(source), compact.plan(source, marks))
+    small = plan.apply(source)
+    lines = report_lines(world, marks, plan, true)
+    expect lines.size == source.methods.size
+    expect report_lines(world, marks, plan, false) == lines.filter(line => line.starts_with("kept"))
+
+    for id: MethodId, method in source.methods {
+      (name, chain) = (source.method_name(id), why(world, marks, id))
+      if not live.methods.has(id) {
+        reason = try chain.trim().strip_prefix("{name} is dropped: ")
+        expect lines[Int(id)] == "dropped {name} ({Int(id)}): {reason}"
+        continue
+      }
+
+      new_id = try small.find_method(name)
+      reason = try lines[Int(id)].strip_prefix("kept {name} ({Int(id)} -> {Int(new_id)}): ")
+      parts = reason.trim_suffix(", which inherits it").split_text(", and ").list()
+
+      // Each part is a line of the whole chain, and so leads back to the controller.
+      expect parts.all(part => chain.contains("\n  {part}\n"))
+      (_, first) = try sentences.get(parts[0])
+      if parts.size == 1 {
+        expect first == name and reason.ends_with(" calls {name}")
+        continue
+      }
+
+      (_, receiver) = try sentences.get(parts[1])
+      expect parts.size == 2 and first == "#{source.messages[method.message]}"
+      expect sentences.has("{receiver} answers {first} with {name}")
+      expect reason.ends_with("inherits it") == (receiver != source.classes[method.owner].name)
     }
   }
 }

@@ -3,6 +3,7 @@ import server/scenarios {
   CommandResult, check_all_or_nothing, check_concurrent, read_file_bytes, run_command,
   start_command, write_file,
 }
+import ./model
 
 const table_listing: [u8] = embed "../examples/table.txt"
 
@@ -39,6 +40,27 @@ test "a listing and its packed image strip to the same small image" with scenari
     expect shown.contains("class Bumper < Device") and not shown.contains("Magnet")
     expect read_file_bytes("second.img")?.size == 247
   })
+}
+
+test "the totals are those of the file that was read and the one that was saved" with scenarios {
+  with_tool(
+    () => for seed in 40..50 {
+      source = model.random_image(seed)
+      original = packed.encode(source)
+      write_file("full.img", original)
+      lines = run_command("strip full.img -o small.img").stdout.lines().map(line => "{line}")
+      saved = read_file_bytes("small.img") else panic("nothing was saved")
+      (small, live) = (packed.decode(saved), model.live_in(source))
+      expect small.methods.size == live.methods.size and small.objects.size == live.objects.size
+      expect lines[small.methods.size..] == [
+        "methods   {source.methods.size} -> {small.methods.size}",
+        "classes   {source.classes.size} -> {small.classes.size}",
+        "objects   {source.objects.size} -> {small.objects.size}",
+        "messages  {source.messages.size} -> {small.messages.size}",
+        "bytes     {original.size} -> {saved.size}",
+      ]
+    }
+  )
 }
 
 test "why traces a method back to the controller" with scenarios {
