@@ -27,14 +27,22 @@ expect_exit 0 "$PROGRAM" strip full.img -o small.img
 expect_text out 'kept A.m (0 -> 0): the controller sends #m, and the controller creates A'
 expect_text out 'methods   2 -> 1'
 
-# The original is safe under another name too.
+# The original is safe under another name too, whichever of the two is the input.
 cp in.txt before.txt
 ln -s in.txt soft
+ln -s soft softer
 ln in.txt hard
-expect_exit 2 "$PROGRAM" pack in.txt -o soft
-expect_exit 2 "$PROGRAM" pack soft -o in.txt
-expect_exit 2 "$PROGRAM" pack in.txt -o hard
-cmp in.txt before.txt
+ln -s . here
+for command in pack strip; do
+  for alias in soft softer hard here/in.txt "$PWD/in.txt"; do
+    expect_exit 2 "$PROGRAM" "$command" in.txt -o "$alias"
+    expect_text err 'would overwrite the original'
+    expect_exit 2 "$PROGRAM" "$command" "$alias" -o in.txt
+    expect_text err 'would overwrite the original'
+    cmp in.txt before.txt
+    cmp "$alias" before.txt
+  done
+done
 
 head -c 20 full.img > short.img
 expect_exit 1 "$PROGRAM" show short.img
