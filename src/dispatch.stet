@@ -23,11 +23,14 @@ pub fn Dispatch.new(source: Image) -> Dispatch {
   families = lay_out(source)
   stretches = answered_stretches(source, families)
   leaf_count = source.classes.size
-  nodes = rows.grouped(2 * leaf_count, MethodId(0), add => {
-    for (method, stretch) in stretches {
-      each_covering_node(stretch, leaf_count, node => add(node, method))
-    }
-  })
+  var entries = List<rows.Entry<MethodId>>()
+  for (method, stretch) in stretches {
+    each_covering_node(stretch, leaf_count, node => {
+      entries.push(rows.Entry { row: u32(node), item: method })
+    })
+  }
+
+  nodes = rows.grouped(2 * leaf_count, entries)
 
   Dispatch { families, nodes, is_handed_out: List.filled(2 * leaf_count, false) }
 }

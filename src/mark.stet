@@ -59,9 +59,9 @@ pub fn mark(source: Image) -> Marks {
   }
 
   var dispatch = Dispatch(source)
-  implementors = rows.grouped(source.messages.size, MethodId(0), add => {
-    for id: MethodId, method in source.methods { add(Int(method.message), id) }
-  })
+  implementors = rows.grouped(source.messages.size, List.filled_by(source.methods.size, index => {
+    rows.Entry { row: u32(source.methods[index].message), item: MethodId(index) }
+  }))
 
   // The steps are the work queue too. Taking them in order keeps the explanations short.
   marks.follow_links(:controller, source.roots)
