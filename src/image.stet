@@ -1,6 +1,8 @@
 // A saved object world, in memory. Everything refers to everything else by its number.
 import ./rows { Rows }
 
+part well_formed
+
 pub type MessageId = index of Image.messages
 pub type ClassId = index of Image.classes
 pub type MethodId = index of Image.methods
@@ -21,10 +23,7 @@ pub type Link =
 
 pub type Slot = nil | number(Int) | object(ObjectId) | message(MessageId)
 
-// Both readers guarantee that:
-// - every id is in range, and no two messages or classes have the same name;
-// - a parent has a lower number than its subclasses, so inheritance has no cycles;
-// - methods are in order of their owners, and a class has at most one for each message.
+// Both readers are proved to give only images that are well formed, as well_formed.stet defines.
 pub data Image {
   messages: List<Text> = [],
   classes: List<Class> = [],
@@ -45,7 +44,7 @@ pub fn World.label(self, id: ObjectId) -> Text {
   if @labels.is_empty() { "{Int(id)}" } else { @labels[Int(id)] }
 }
 
-// Ids have 32 bits, and everything that has one takes at least a byte of its file.
+// Ids have 32 bits, which is enough for all that a file of this size can hold.
 pub const max_file_size = (1 << 32) - 1
 
 const name_bytes = ascii_set_where(c => c is 'a'..='z' | 'A'..='Z' | '0'..='9' | '_' | ':')

@@ -19,6 +19,7 @@ import crc
 import cursor { Cursor }
 import leb128
 import ./image { Class, ClassId, Image, Link, MessageId, Method, MethodId, Object, ObjectId, Slot }
+import ./rows { Rows }
 
 // No UTF-8 text begins with 0x89, so a listing can't be mistaken for a packed image.
 const magic: [u8; 4] = [0x89, 'W', 'N', 'W']
@@ -116,6 +117,7 @@ fn put_slots(edit out: List<u8>, slots: [Slot]) {
 pub fn decode(file: [u8]) -> Image fails Damaged {
   require file.size <= image.max_file_size
   claim never panics
+  claim if succeeds { result.is_well_formed() }
 
   if file.size < header_size + checksum_size or not is_packed(file) {
     fail Damaged { offset: 0, problem: :no_header }
@@ -139,7 +141,23 @@ pub fn decode(file: [u8]) -> Image fails Damaged {
 // These come first, so that a reference can be checked before its target has been read.
 data Totals { messages: u32, classes: u32, methods: u32, objects: u32 }
 
+spec fn Totals.counts(self) -> image.Counts {
+  image.Counts { messages: @messages, classes: @classes, methods: @methods, objects: @objects }
+}
+
+// What's true of the image at every stage of reading it. References may point ahead.
+spec fn is_sound_so_far(found: Image, totals: Totals) -> Bool {
+  found.has_unique_names()
+    and found.has_parents_first()
+    and found.has_ordered_methods()
+    and found.has_a_row_for_each()
+    and found.refers_only_below(totals.counts())
+}
+
 fn read_image(edit input: Cursor) -> Image {
+  proved require input.remaining() <= image.max_file_size
+  claim if succeeds { result.is_well_formed() }
+
   _ = input.bytes(header_size)
   totals = Totals {
     messages: read_total(edit input),
@@ -149,18 +167,29 @@ fn read_image(edit input: Cursor) -> Image {
   }
 
   var found = Image {}, names = Set<Text>()
-  for _ in 0..totals.messages { found.messages.push(read_new_name(edit input, edit names)) }
+  for index in 0..totals.messages {
+    invariant found.messages.size == index and 2 * index + input.remaining() <= image.max_file_size
+    invariant found.has_unique_names() and every name in found.messages { names.has(name) }
+
+    found.messages.push(read_new_name(edit input, edit names))
+  }
 
   read_classes(edit input, totals, edit found)
-  for _ in 0..totals.objects {
+  for index in 0..totals.objects {
+    invariant found.objects.size == index and is_sound_so_far(found, totals)
+    invariant 2 * found.thing_count() + input.remaining() <= image.max_file_size
+
     found.objects.push(Object { class: ClassId(read_below(edit input, totals.classes)) })
-    for _ in 0..input.varint_size() { found.slots.push(read_slot(edit input, totals)) }
-    found.slots.end_row()
+    read_slots(edit input, totals, edit found.slots)
     found.data.extend(input.length_prefixed())
     found.data.end_row()
   }
 
-  for _ in 0..input.varint_size() { found.roots.push(read_link(edit input, totals)) }
+  for _ in 0..input.varint_size() {
+    invariant every link in found.roots { totals.counts().has_link(link) }
+
+    found.roots.push(read_link(edit input, totals))
+  }
 
   if found.methods.size != totals.methods or not input.is_at_end() {
     fail Damaged { offset: input.position(), problem: :wrong_total }
@@ -170,21 +199,39 @@ fn read_image(edit input: Cursor) -> Image {
 }
 
 fn read_classes(edit input: Cursor, totals: Totals, edit found: Image) {
+  proved require is_sound_so_far(found, totals) and found.messages.size == totals.messages
+  proved require found.classes.is_empty() and found.methods.is_empty()
+  spec room = 2 * (old found).thing_count() + (old input).remaining()
+  claim if succeeds {
+    is_sound_so_far(found, totals) and found.classes.size == totals.classes
+  }
+
+  claim if succeeds { 2 * found.thing_count() + input.remaining() <= room }
+
   var names = Set<Text>()
   var last_owner = List<ClassId?>.filled(totals.messages, none)  // for each message
   for index in 0..totals.classes {
+    invariant found.classes.size == index and is_sound_so_far(found, totals)
+    invariant 2 * found.thing_count() + input.remaining() <= room
+    invariant every class in found.classes { names.has(class.name) }
+
     owner = ClassId(index)
     name = read_new_name(edit input, edit names)
     found.classes.push(Class { name, parent: read_parent(edit input, owner) })
     for _ in 0..input.varint_size() {
+      invariant is_sound_so_far(found, totals)
+      invariant 2 * found.thing_count() + input.remaining() <= room
+      invariant every method in found.methods {
+        if method.owner == owner { last_owner[Int(method.message)] == owner }
+      }
+
       offset = input.position()
       message = read_below(edit input, totals.messages)
       if last_owner[message] == owner { fail Damaged { offset, problem: :repeated_method } }
       last_owner[message] = owner
 
       found.methods.push(Method { owner, message: MessageId(message) })
-      for _ in 0..input.varint_size() { found.links.push(read_link(edit input, totals)) }
-      found.links.end_row()
+      read_links(edit input, totals, edit found.links)
       found.code.extend(input.length_prefixed())
       found.code.end_row()
     }
@@ -200,6 +247,10 @@ fn read_total(edit input: Cursor) -> u32 {
 }
 
 fn read_new_name(edit input: Cursor, edit taken: Set<Text>) -> Text {
+  claim if succeeds { input.remaining() <= (old input).remaining() - 2 }
+  claim if succeeds { not (old taken).has(result) and taken.has(result) }
+  claim every name in old taken { taken.has(name) }
+
   offset = input.position()
   name = input.length_prefixed().utf8() else fail Damaged { offset, problem: :bad_name }
   if not image.is_name(name) { fail Damaged { offset, problem: :bad_name } }
@@ -224,7 +275,21 @@ fn in_range(target: Size, total: u32, offset: Size) -> u32 {
   u32(target)
 }
 
+// Reads one row.
+fn read_links(edit input: Cursor, totals: Totals, edit links: Rows<Link>) {
+  proved require every link in links.items { totals.counts().has_link(link) }
+  claim every link in links.items { totals.counts().has_link(link) }
+  claim if succeeds { links.row_count() == (old links).row_count() + 1 }
+  claim if succeeds { input.remaining() < (old input).remaining() }
+
+  for _ in 0..input.varint_size() { links.push(read_link(edit input, totals)) }
+  links.end_row()
+}
+
 fn read_link(edit input: Cursor, totals: Totals) -> Link {
+  claim if succeeds { totals.counts().has_link(result) }
+  claim input.remaining() <= (old input).remaining()
+
   offset = input.position()
   number = input.varint_size()
   target = number / 8
@@ -238,7 +303,21 @@ fn read_link(edit input: Cursor, totals: Totals) -> Link {
   }
 }
 
+// Reads one row.
+fn read_slots(edit input: Cursor, totals: Totals, edit slots: Rows<Slot>) {
+  proved require every slot in slots.items { totals.counts().has_slot(slot) }
+  claim every slot in slots.items { totals.counts().has_slot(slot) }
+  claim if succeeds { slots.row_count() == (old slots).row_count() + 1 }
+  claim if succeeds { input.remaining() < (old input).remaining() }
+
+  for _ in 0..input.varint_size() { slots.push(read_slot(edit input, totals)) }
+  slots.end_row()
+}
+
 fn read_slot(edit input: Cursor, totals: Totals) -> Slot {
+  claim if succeeds { totals.counts().has_slot(result) }
+  claim input.remaining() <= (old input).remaining()
+
   offset = input.position()
   number = input.varint_size()
   if number == 0 { return :nil }

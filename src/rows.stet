@@ -2,7 +2,7 @@
 // each method, and a List for each would cost more than the items do.
 
 pub type Rows<T> {
-  items: List<T> = [],
+  pub readonly items: List<T> = [],
   ends: List<Size> = [],  // where each finished row ends in `items`
 }
   claim every i, end in @ends {
@@ -14,6 +14,8 @@ pub spec fn Rows.row_count(self) -> Int { @ends.size }
 // A finished row. Unlike `row`, this has a value for any index.
 pub spec fn Rows.at(self, index: Int) -> [T] {
   opaque
+
+  claim every item in result { @items.has(item) }
 
   if not 0 <= index < @ends.size { return [] }
   @items[(if index == 0 { 0 } else { @ends[index - 1] })..@ends[index]]
@@ -27,14 +29,14 @@ pub spec fn Rows.open_row(self) -> [T] {
 }
 
 pub fn Rows.new<T>() -> Rows<T> {
-  claim result.row_count() == 0 and result.open_row().size == 0
+  claim result.items.size == 0 and result.row_count() == 0 and result.open_row().size == 0
 
   Rows {}
 }
 
 // Adds to the row that's being built.
 pub fn Rows.push(edit self, take item: T) {
-  claim @open_row() == (old self).open_row() + [item]
+  claim @items == old @items + [item] and @open_row() == (old self).open_row() + [item]
   claim @row_count() == (old self).row_count()
   claim every index in 0..@row_count() { @at(index) == (old self).at(index) }
 
