@@ -7,6 +7,8 @@ import ./image {
   Class, ClassId, Image, Link, MessageId, Method, MethodId, Object, ObjectId, Slot, World,
 }
 
+part proofs/listing
+
 pub data Mistake { line: Int, problem: Text }
 
 Mistake is Shown {
@@ -27,22 +29,36 @@ type Reader {
   methods: Map<(ClassId, MessageId), MethodId> = Map(),
   objects: Map<Text, ObjectId> = Map(),
 }
+  // Each Map is an index of its list, so a name that's already taken is noticed.
+  claim @messages.size == @world.image.messages.size
+  claim every _, id in @messages { Int(id) < @messages.size }
+  claim every index, name in @world.image.messages {
+    @messages.get(name) is some(id) and Int(id) == index
+  }
+  claim @classes.size == @world.image.classes.size
+  claim every _, id in @classes { Int(id) < @classes.size }
+  claim every class in @world.image.classes { @classes.has(class.name) }
+  claim every _, id in @methods { Int(id) < @world.image.methods.size }
+  claim every method in @world.image.methods { @methods.has((method.owner, method.message)) }
+  claim every _, id in @objects { Int(id) < @world.labels.size }
+
+  // What's been read so far is sound. An object may be referred to once it has a label.
+  claim if @open_class is some(id) { Int(id) == @classes.size - 1 }
+  claim @world.image.has_unique_names()
+  claim @world.image.has_parents_first()
+  claim @world.image.has_ordered_methods()
+  claim @world.image.refers_only_below(declared(@world))
 
 pub fn read(text: [u8]) -> World fails Mistake {
   require text.size <= image.max_file_size
+  claim never panics
+  claim if succeeds { result.is_well_formed() }
 
-  var reader = Reader {}
-  each_line(text, (line, keyword, rest) => {
-    reader.line = line
-    reader.declare(keyword, rest)
-  })
+  body = text.strip_prefix("\u{feff}") else text
+  proof words_fit(body)
 
-  each_line(text, (line, keyword, rest) => {
-    reader.line = line
-    reader.fill(keyword, rest)
-  })
-
-  reader.begin(:other)
+  var reader = first_pass(body)
+  reader.second_pass(body)
 
   // Without this, an empty or mistaken file would be stripped to nothing, and look like a success.
   if not reader.has_controller {
@@ -52,15 +68,55 @@ pub fn read(text: [u8]) -> World fails Mistake {
   take reader.world
 }
 
-// Visits each line that isn't blank or a comment, with its number, first word and other words.
-fn each_line<E>(text: [u8], visit: fn(Int, [u8], [[u8]]) fails E) {
-  var number = 0, words = List<[u8]>()
-  for line in (text.strip_prefix("\u{feff}") else text).split('\n') {
-    number += 1
-    words.clear()
-    for word in line.words() { words.push(word) }
-    if words.size > 0 and not words[0].starts_with("//") { visit(number, words[0], words[1..]) }
+fn first_pass(text: [u8]) -> Reader {
+  spec lines = text.parts('\n')
+  proved require declaring_words(lines) <= image.max_things
+  claim if succeeds { result.has_declared(lines) }
+
+  var reader = Reader {}, words = List<[u8]>()
+  for index, line in text.split('\n') {
+    invariant _rest.remaining() == lines[index..]
+    invariant reader.has_declared(lines[..index])
+
+    if split_words(line, edit words) {
+      reader.line = index + 1
+      reader.declare(words[0], words[1..])
+    }
   }
+
+  reader
+}
+
+fn Reader.second_pass(edit self, text: [u8]) {
+  spec lines = text.parts('\n')
+  proved require declaring_words(lines) + filling_words(lines) <= image.max_things
+  proved require @has_declared(lines)
+  claim if succeeds { @world.is_well_formed() }
+
+  var words = List<[u8]>()
+  for index, line in text.split('\n') {
+    invariant _rest.remaining() == lines[index..]
+    invariant @name_count() <= declaring_words(lines) + filling_words(lines[..index])
+    invariant @has_begun(count_of(lines[..index], "method"), count_of(lines[..index], "object"))
+
+    if split_words(line, edit words) {
+      @line = index + 1
+      @fill(words[0], words[1..])
+    }
+  }
+
+  @begin(:other)
+}
+
+// Puts a line's words in `words`, and returns false if it's blank or a comment.
+fn split_words(line: [u8], edit words: List<[u8]>) -> Bool {
+  from line
+  claim words == line.word_list()
+  claim result == (words.size > 0 and not words[0].starts_with("//"))
+
+  words.clear()
+  for word in line.words() { words.push(word) }
+  words.size > 0 and not words[0].starts_with("//")
 }
 
 const max_quoted_bytes = 40
@@ -82,8 +138,22 @@ fn Reader.name(self, word: [u8]) -> Str {
 
 // The first pass.
 fn Reader.declare(edit self, keyword: [u8], words: [[u8]]) {
+  spec allowance = if declares(keyword) { 1 + words.size } else { 0 }
+  proved require @name_count() + allowance <= image.max_things
+  claim if succeeds {
+    @name_count() <= (old self).name_count() + allowance
+      and @world.image.methods.size
+        == old @world.image.methods.size + Int(keyword == "method".bytes)
+      and @world.labels.size == old @world.labels.size + Int(keyword == "object".bytes)
+      and (keyword != "object".bytes or words.size == 2)
+  }
+
   if keyword == "messages".bytes {
-    for word in words { _ = @message(word) }
+    for index, word in words {
+      invariant @name_count() <= (old self).name_count() + index
+
+      _ = @message(word)
+    }
   } else if keyword == "class".bytes {
     @declare_class(words)
   } else if keyword == "method".bytes {
@@ -97,6 +167,9 @@ fn Reader.declare(edit self, keyword: [u8], words: [[u8]]) {
 }
 
 fn Reader.declare_class(edit self, words: [[u8]]) {
+  proved require @name_count() < image.max_things
+  claim @name_count() <= (old self).name_count() + 1
+
   has_parent = words.size == 3 and words[1] == "<".bytes
   if words.size != 1 and not has_parent {
     fail @mistake("expected 'class NAME' or 'class NAME < PARENT'")
@@ -121,17 +194,30 @@ fn Reader.declare_class(edit self, words: [[u8]]) {
 }
 
 fn Reader.declare_method(edit self, words: [[u8]]) {
+  proved require @name_count() + 1 + words.size <= image.max_things
+  claim @name_count() <= (old self).name_count() + 1 + words.size
+  claim if succeeds {
+    @world.image.methods.size == old @world.image.methods.size + 1
+  }
+
   [word] = words else fail @mistake("expected 'method NAME'")
   owner = @open_class else fail @mistake("a method has to follow its class")
   method = Method { owner, message: @message(word) }
   id = MethodId(@world.image.methods.size)
-  @world.image.methods.push(method)
-  if @methods.get_or_insert((method.owner, method.message), id) != id {
-    fail @mistake("method {@world.image.method_name(id)} is declared twice")
+  first = @methods.get_or_insert((method.owner, method.message), id)
+  if first != id {
+    fail @mistake("method {@world.image.method_name(first)} is declared twice")
   }
+
+  @world.image.methods.push(method)
 }
 
 fn Reader.declare_object(edit self, words: [[u8]]) {
+  proved require @name_count() < image.max_things
+  claim if succeeds {
+    @world.labels.size == old @world.labels.size + 1 and words.size == 2
+  }
+
   [word, _] = words else fail @mistake("expected 'object LABEL CLASS'")
   label = @name(word)
   id = ObjectId(@world.labels.size)
@@ -141,6 +227,18 @@ fn Reader.declare_object(edit self, words: [[u8]]) {
 
 // The second pass.
 fn Reader.fill(edit self, keyword: [u8], words: [[u8]]) {
+  spec allowance = if declares(keyword) { 0 } else { words.size }
+  proved require @name_count() + allowance <= image.max_things
+  proved require keyword != "object".bytes or words.size == 2
+  proved require @has_begun(@methods_begun(), @world.image.objects.size)
+  claim if succeeds { @name_count() <= (old self).name_count() + allowance }
+  claim if succeeds {
+    @has_begun(
+      (old self).methods_begun() + Int(keyword == "method".bytes),
+      old @world.image.objects.size + Int(keyword == "object".bytes),
+    )
+  }
+
   match keyword.utf8() else "" {
     "messages" | "class" => @begin(:other)
     "method" => @begin(:method)
@@ -189,6 +287,8 @@ fn Reader.begin(edit self, next: Section) {
 }
 
 fn Reader.add_link(edit self, link: Link) {
+  proved require declared(@world).has_link(link)
+
   match @section {
     :method => @world.image.links.push(link)
     :controller => @world.image.roots.push(link)
@@ -198,6 +298,10 @@ fn Reader.add_link(edit self, link: Link) {
 
 // A message needs no declaration, since code may send one that nothing answers.
 fn Reader.message(edit self, word: [u8]) -> MessageId {
+  proved require @name_count() < image.max_things
+  claim if succeeds { Int(result) < @world.image.messages.size }
+  claim 0 <= @world.image.messages.size - old @world.image.messages.size <= 1
+
   name = @name(word)
   next = MessageId(@messages.size)
   id = @messages.get_or_insert(name, next)
@@ -229,6 +333,10 @@ fn Reader.method(self, word: [u8]) -> MethodId {
 }
 
 fn Reader.slot(edit self, word: [u8]) -> Slot {
+  proved require @name_count() < image.max_things
+  claim if succeeds { declared(@world).has_slot(result) }
+  claim 0 <= @world.image.messages.size - old @world.image.messages.size <= 1
+
   if word.strip_prefix("@") is some(label) { return :object(@object(label)) }
   if word.strip_prefix("#") is some(name) { return :message(@message(name)) }
   if word == "nil".bytes { return :nil }

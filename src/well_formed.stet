@@ -12,7 +12,7 @@ pub spec fn Image.is_well_formed(self) -> Bool {
 
 // Each thing takes at least two bytes of a file. This leaves room to number the dispatch tree's
 // nodes in 32 bits, though there are two for each class.
-pub const max_things = max_file_size / 2
+pub const max_things = 1 << 31
 
 pub spec fn Image.thing_count(self) -> Int {
   @messages.size + @classes.size + @methods.size + @objects.size
@@ -49,6 +49,11 @@ pub spec fn Image.has_a_row_for_each(self) -> Bool {
     and @code.row_count() == @methods.size
     and @slots.row_count() == @objects.size
     and @data.row_count() == @objects.size
+}
+
+// A world's objects all have labels, or none do.
+pub spec fn World.is_well_formed(self) -> Bool {
+  @image.is_well_formed() and (@labels.size == 0 or @labels.size == @image.objects.size)
 }
 
 // How many there are of each kind of thing.
