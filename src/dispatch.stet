@@ -6,8 +6,10 @@
 // of that line: its owner's family, less the families of the classes that override it. A method
 // adds at most two stretches, and a segment tree over the line hands each of them out when the
 // first class inside it is asked about.
-import ./image { ClassId, Image, MethodId }
+import ./image { Class, ClassId, Image, MethodId }
 import ./rows { Rows }
+
+part proofs/layout
 
 // The positions from `start` up to, but not including, `end`.
 data Stretch { start: u32, end: u32 }
@@ -20,6 +22,8 @@ pub type Dispatch {
 }
 
 pub fn Dispatch.new(source: Image) -> Dispatch {
+  proved require source.is_well_formed()
+
   families = lay_out(source)
   stretches = answered_stretches(source, families)
   leaf_count = source.classes.size
@@ -48,21 +52,57 @@ pub fn Dispatch.each_new_answer(edit self, class: ClassId, visit: fn(MethodId)) 
 }
 
 // Parents have lower numbers than their subclasses, so this needs no recursion.
-fn lay_out(source: Image) -> SideTable<ClassId, Stretch> {
+fn family_sizes(source: Image) -> SideTable<ClassId, u32> {
+  proved require source.has_parents_first() and source.classes.size <= image.max_things
+  claim never panics
+  claim result.items.size == source.classes.size
+  claim every class, size in result.items { size == 1 + span(source.classes, class, class + 1) }
+
   var sizes = SideTable<ClassId, u32>.filled(source.classes, 1)
   for index, class in reverse source.classes {
+    invariant every other, size in sizes.items { size == 1 + span(source.classes, other, index) }
+
+    proof spans_add_up(source, index)
     if class.parent is some(parent) { sizes[parent] += sizes.items[index] }
   }
 
+  prove every class, size in sizes.items { size == 1 + span(source.classes, class, class + 1) } by {
+    span_starts_after(source, class, 0)
+  }
+
+  sizes
+}
+
+fn lay_out(source: Image) -> SideTable<ClassId, Stretch> {
+  proved require source.has_parents_first() and source.classes.size <= image.max_things
+  claim never panics
+  claim is_layout(source.classes, result.items)
+
+  sizes = family_sizes(source)
+  proof spans_add_up(source, 0)
+
   // A family's end begins just after its own class, and moves along as each subclass is placed.
   var families = SideTable<ClassId, Stretch>(), line_end = u32(0)
+  spec var ends = List<Int>()
   for id: ClassId, class in source.classes {
+    invariant families.items.size == ends.size == Int(id)
+    invariant line_end + span(source.classes, -1, Int(id)) == source.classes.size
+    invariant every placed, family in families.items {
+      family.start < family.end
+        and family.end + span(source.classes, placed, Int(id)) == ends[placed]
+        and ends[placed] <= line_end
+    }
+
+    invariant is_nested(source.classes, families.items, ends)
+
     edit next_free = if class.parent is some(parent) { families[parent].end } else { line_end }
     start = next_free
     next_free += sizes[id]
     families.push(Stretch { start, end: start + 1 })
+    spec ends = ends + [start + sizes[id]]
   }
 
+  prove ends == families.items.map(family => Int(family.end))
   families
 }
 

@@ -40,6 +40,8 @@ table Trouble | exit_code: u8 {
 type Failure { trouble: Trouble, message: Text }
 
 fn load(file: cli.File) -> World {
+  claim if succeeds { result.is_well_formed() }
+
   contents = io.read(file.path(), max_bytes: image.max_file_size) catch e {
     fail Failure { trouble: :bad_request, message: e.unquoted() }
   }

@@ -50,6 +50,8 @@ pub inline fn Marks.is_live(self, thing: Thing) -> Bool { @step_of(thing) is not
 pub fn Marks.receiver_of(self, method: MethodId) -> ClassId? { @receivers[method] }
 
 pub fn mark(source: Image) -> Marks {
+  proved require source.is_well_formed()
+
   var marks = Marks {
     messages: SideTable.filled(source.messages, none),
     classes: SideTable.filled(source.classes, none),
