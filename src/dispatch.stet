@@ -6,10 +6,11 @@
 // of that line: its owner's family, less the families of the classes that override it. A method
 // adds at most two stretches, and a segment tree over the line hands each of them out when the
 // first class inside it is asked about.
-import ./image { Class, ClassId, Image, MethodId }
+import ./image { Class, ClassId, Image, MessageId, MethodId }
 import ./rows { Rows }
+import ./rules { receives }
 
-part proofs/layout
+part proofs/layout, proofs/stretches
 
 // The positions from `start` up to, but not including, `end`.
 data Stretch { start: u32, end: u32 }
@@ -106,41 +107,152 @@ fn lay_out(source: Image) -> SideTable<ClassId, Stretch> {
   families
 }
 
+// Returns the class at each position.
+fn line_of(source: Image, families: SideTable<ClassId, Stretch>) -> List<ClassId> {
+  proved require is_layout(source.classes, families.items)
+  proved require source.classes.size <= image.max_things
+  claim never panics
+  claim result.size == source.classes.size
+  claim every position, class in result {
+    Int(class) < result.size and families[class].start == position
+  }
+
+  var line = List.filled(source.classes.size, ClassId(0))
+  for id: ClassId, _ in source.classes {
+    invariant every class in 0..Int(id) { Int(line[families.items[class].start]) == class }
+
+    line[families[id].start] = id
+  }
+
+  // No two classes share a position, so none is left empty.
+  proof pigeonhole_in_range(families.items, family => Int(family.start), 0, line.size)
+  line
+}
+
+type Sweep {
+  // For each method, the part of its family that's after the last override found so far.
+  rest: SideTable<MethodId, Stretch>,
+  // Each message has a stack of the methods whose families may still be open, linked by
+  // `overridden`.
+  innermost: List<MethodId?>,
+  overridden: SideTable<MethodId, MethodId?>,
+  stretches: List<(MethodId, Stretch)> = [],
+}
+
 // Goes along the line, and cuts each method's family out of the method that it overrides.
 fn answered_stretches(
   source: Image,
   families: SideTable<ClassId, Stretch>,
 ) -> List<(MethodId, Stretch)> {
-  var line = List.filled(source.classes.size, ClassId(0))
-  for id: ClassId, _ in source.classes { line[families[id].start] = id }
+  proved require source.is_well_formed() and is_layout(source.classes, families.items)
+  claim never panics
+  claim every (id, stretch) in result {
+    Int(id) < source.methods.size and stretch.end <= source.classes.size
+  }
 
-  // For each method, the part of its family that's after the last override found so far.
-  var rest =
-    SideTable<MethodId, Stretch>.filled_by(source.methods, method => families[method.owner])
-
-  // Each message has a stack of the methods whose families may still be open, linked by
-  // `overridden`.
-  var innermost = List<MethodId?>.filled(source.messages.size, none)
-  var overridden = SideTable<MethodId, MethodId?>.filled(source.methods, none)
-
-  var stretches = List<(MethodId, Stretch)>()
-  starts = source.method_starts()
-  for class in line {
-    family = families[class]
-    for index in starts[Int(class)]..starts[Int(class) + 1] {
-      edit top = innermost[Int(source.methods[index].message)]
-      while top is some(open) and rest[open].end <= family.start { top = overridden[open] }
-      if top is some(outer) {
-        stretches.push((outer, Stretch { start: rest[outer].start, end: family.start }))
-        rest[outer].start = family.end
-      }
-
-      overridden[MethodId(index)] = replace(edit top, MethodId(index))
+  claim every class, family in families.items {
+    every method in 0..source.methods.size {
+      covers(result, method, family.start) == receives(source, class, method)
     }
   }
 
-  for id: MethodId, _ in source.methods { stretches.push((id, rest[id])) }
+  spec reaches = source.methods.map(method => Reach {
+    message: Int(method.message),
+    family: families.items.get(Int(method.owner)) else Stretch { start: 0, end: 0 },
+  })
+
+  prove are_reaches(source, families.items, reaches)
+  prove are_nested(reaches)
+
+  var sweep = Sweep {
+    rest: SideTable.filled_by(source.methods, method => families[method.owner]),
+    innermost: List.filled(source.messages.size, none),
+    overridden: SideTable.filled(source.methods, none),
+  }
+
+  spec var done = reaches.map(_ => false)
+  starts = source.method_starts()
+  line = line_of(source, families)
+  for position, class in line {
+    invariant sweep.has_stacks(reaches, done) and sweep.has_cuts(reaches, done)
+    invariant every method, reach in reaches { done[method] == (reach.family.start < position) }
+
+    prove every method, reach in reaches {
+      (reach.family.start == position) == (starts[Int(class)] <= method < starts[Int(class) + 1])
+    }
+
+    for index in starts[Int(class)]..starts[Int(class) + 1] {
+      invariant sweep.has_stacks(reaches, done) and sweep.has_cuts(reaches, done)
+      invariant every method, reach in reaches {
+        done[method] == (reach.family.start < position or starts[Int(class)] <= method < index)
+      }
+
+      message = source.methods[index].message
+      sweep.pass(MethodId(index), message, families[class], proof_only(reaches), proof_only(done))
+      spec done = done.with_item_at(index, true)
+    }
+  }
+
+  var stretches = take sweep.stretches
+  rests = take sweep.rest
+  for id: MethodId, _ in source.methods {
+    invariant are_won(stretches, reaches)
+    invariant every method, rest in rests.items {
+      every position in 0..Int(if method < Int(id) { rest.end } else { rest.start }) {
+        if wins_at(reaches, method, position) { covers(stretches, method, position) }
+      }
+    }
+
+    stretches.push((id, rests[id]))
+  }
+
+  prove every class, family in families.items {
+    every method in 0..source.methods.size {
+      covers(stretches, method, family.start) == receives(source, class, method)
+    }
+  } by {
+    innermost_answers(source, families.items, reaches, class, method)
+  }
+
   stretches
+}
+
+// Passes the start of a method's family.
+inline fn Sweep.pass(
+  edit self,
+  method: MethodId,
+  message: MessageId,
+  family: Stretch,
+  reaches: ProofOnly<List<Reach>>,
+  done: ProofOnly<List<Bool>>,
+) {
+  proved require are_nested(reaches) and is_next(reaches, done, Int(method))
+  proved require reaches[Int(method)].message == Int(message)
+  proved require reaches[Int(method)].family == family
+  proved require @has_stacks(reaches, done) and @has_cuts(reaches, done)
+  claim never panics
+  claim @has_stacks(reaches, done.with_item_at(Int(method), true))
+  claim @has_cuts(reaches, done.with_item_at(Int(method), true))
+
+  var top = @innermost[Int(message)]
+  while top is some(open) and @rest[open].end <= family.start {
+    invariant if top is some(id) { is_done(reaches, done, id, Int(message)) }
+    invariant every outer in reaches {
+      if overrides(reaches[Int(method)], outer) {
+        top is some(id) and outer.family.start <= reaches[Int(id)].family.start
+      }
+    }
+
+    top = @overridden[open]
+  }
+
+  if top is some(outer) {
+    @stretches.push((outer, Stretch { start: @rest[outer].start, end: family.start }))
+    @rest[outer].start = family.end
+  }
+
+  @overridden[method] = top
+  @innermost[Int(message)] = method
 }
 
 // Visits nodes whose leaves make up exactly this stretch, and at most two on each level.

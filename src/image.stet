@@ -68,10 +68,28 @@ pub fn Image.find_method(self, name: Str) -> MethodId? {
   MethodId(try @methods.find(wanted))
 }
 
+// Whether each class's methods start where this list says, as far as it goes.
+pub spec fn Image.starts_at(self, starts: [Size]) -> Bool {
+  every class, start in starts {
+    start <= @methods.size
+      and every index, method in @methods { (index < start) == (Int(method.owner) < class) }
+  }
+}
+
 // Returns where each class's methods start, and then the number of methods.
 pub fn Image.method_starts(self) -> List<Size> {
+  claim if @has_ordered_methods() { result.size == @classes.size + 1 and @starts_at(result) }
+
   var starts = List<Size>()
-  for index, method in @methods { starts.grow_to(Int(method.owner) + 1, index) }
+  for index, method in @methods {
+    invariant if @has_ordered_methods() {
+      @starts_at(starts)
+        and starts.size == if index == 0 { 0 } else { Int(@methods[index - 1].owner) + 1 }
+    }
+
+    starts.grow_to(Int(method.owner) + 1, index)
+  }
+
   starts.grow_to(@classes.size + 1, @methods.size)
   starts
 }

@@ -2,6 +2,7 @@
 import ./compact { Plan }
 import ./image { Image }
 import ./numbering { Numbering }
+import ./rules { answers }
 
 // Whether the thing that's now `new_number` was `old_number` in the original.
 spec fn was(numbering: Numbering, new_number: Int, old_number: Int) -> Bool {
@@ -30,26 +31,6 @@ pub spec fn is_renumbered(plan: Plan, source: Image, small: Image) -> Bool {
         and was(plan.classes, Int(small.methods[now].owner), Int(source.methods[before].owner))
         and was(plan.messages, Int(small.methods[now].message), Int(source.methods[before].message))
     })
-}
-
-spec fn defines(world: Image, class: Int, message: Int, method: Int) -> Bool {
-  0 <= method < world.methods.size
-    and Int(world.methods[method].owner) == class
-    and Int(world.methods[method].message) == message
-}
-
-// Whether an instance of the class runs this method when it's sent the message.
-pub spec fn answers(world: Image, class: Int, message: Int, method: Int) -> Bool {
-  decreases class
-
-  if not 0 <= class < world.classes.size { return false }
-  if any own in 0..world.methods.size { defines(world, class, message, own) } {
-    return defines(world, class, message, method)
-  }
-
-  world.classes[class].parent is some(parent)
-    and Int(parent) < class
-    and answers(world, Int(parent), message, method)
 }
 
 // If the method that answered is kept, then it still answers, however far up it's inherited from.
