@@ -7,10 +7,10 @@
 // adds at most two stretches, and a segment tree over the line hands each of them out when the
 // first class inside it is asked about.
 import ./image { Class, ClassId, Image, MessageId, MethodId }
-import ./rows { Rows }
+import ./rows { Entry, Rows }
 import ./rules { receives }
 
-part proofs/layout, proofs/stretches
+part proofs/layout, proofs/stretches, proofs/tree
 
 // The positions from `start` up to, but not including, `end`.
 data Stretch { start: u32, end: u32 }
@@ -20,36 +20,96 @@ pub type Dispatch {
   families: SideTable<ClassId, Stretch>,  // each starts with the class itself
   nodes: Rows<MethodId>,                  // the methods that every class below a node answers with
   is_handed_out: List<Bool>,              // for each node
+  // Every method that `new_answers` has returned.
+  pub readonly returned: ProofOnly<List<MethodId>> = proof_only([]),
+}
+  claim @is_handed_out.size == @nodes.row_count() == 2 * @families.items.size
+  claim every family in @families.items { family.start < @families.items.size }
+  claim every node, is_out in @is_handed_out {
+    if is_out {
+      every method in @nodes.at(node) { @returned.has(method) }
+    }
+  }
+
+  // If a node has been handed out, then so have all of the nodes above it.
+  claim every node in 2..@is_handed_out.size {
+    if @is_handed_out[node] { @is_handed_out[node / 2] }
+  }
+
+pub spec fn Dispatch.is_for(self, source: Image) -> Bool {
+  lists_answers(source, @families.items, @nodes)
 }
 
 pub fn Dispatch.new(source: Image) -> Dispatch {
   proved require source.is_well_formed()
+  claim never panics
+  claim result.is_for(source) and result.returned.size == 0
 
   families = lay_out(source)
   stretches = answered_stretches(source, families)
   leaf_count = source.classes.size
-  var entries = List<rows.Entry<MethodId>>()
-  for (method, stretch) in stretches {
-    each_covering_node(stretch, leaf_count, node => {
-      entries.push(rows.Entry { row: u32(node), item: method })
-    })
+  var entries = List<Entry<MethodId>>()
+  for at, (method, stretch) in stretches {
+    invariant every entry in entries { entry.row < 2 * leaf_count }
+    invariant every id: MethodId {
+      every position in 0..leaf_count {
+        is_listed(entries, id, leaf_count + position) == covers(stretches[..at], Int(id), position)
+      }
+    }
+
+    add_covering_nodes(edit entries, method, stretch, leaf_count)
+  }
+
+  prove every class, family in families.items {
+    every id: MethodId {
+      is_listed(entries, id, leaf_count + family.start) == receives(source, class, Int(id))
+    }
   }
 
   nodes = rows.grouped(2 * leaf_count, entries)
+  prove lists_answers(source, families.items, nodes) by {
+    unfold lists_answers(source, families.items, nodes)
+  }
 
   Dispatch { families, nodes, is_handed_out: List.filled(2 * leaf_count, false) }
 }
 
-// Visits only methods that `class` answers with, and all of those that no earlier call visited.
-pub fn Dispatch.each_new_answer(edit self, class: ClassId, visit: fn(MethodId)) {
-  var node = @families.items.size + @families[class].start
+// Returns only methods that `class` answers with, and all of those that no earlier call returned.
+pub fn Dispatch.new_answers(edit self, source: ProofOnly<Image>, class: ClassId) -> List<MethodId> {
+  proved require @is_for(source) and Int(class) < source.classes.size
+  claim never panics
+  claim @is_for(source) and @returned == old @returned + result
+  claim every method in result { receives(source, Int(class), Int(method)) }
+  claim every method: MethodId {
+    if receives(source, Int(class), Int(method)) { @returned.has(method) }
+  }
 
-  // If a node has been handed out, then so have all of the nodes above it.
+  proof unfold lists_answers(source, @families.items, @nodes)
+  leaf = @families.items.size + @families[class].start
+  var node = leaf, found = List<MethodId>()
   while node > 0 and not @is_handed_out[node] {
+    invariant 0 <= node <= leaf and (node == 0 or is_above(node, leaf))
+    invariant node == leaf or @is_handed_out[leaf]
+    invariant every method in found { receives(source, Int(class), Int(method)) }
+    invariant every other, is_out in @is_handed_out {
+      if is_out {
+        every method in @nodes.at(other) { @returned.has(method) or found.has(method) }
+      }
+    }
+
+    invariant every other in 2..@is_handed_out.size {
+      if @is_handed_out[other] { @is_handed_out[other / 2] or other / 2 == node }
+    }
+
+    proof if node >= 2 { parent_is_above(node, leaf) }
     @is_handed_out[node] = true
-    for method in @nodes.row(node) { visit(method) }
+    found.extend(@nodes.row(node))
     node /= 2
   }
+
+  proof path_is_handed_out(@is_handed_out, leaf)
+  @returned = proof_only(@returned + found)
+  found
 }
 
 // Parents have lower numbers than their subclasses, so this needs no recursion.
@@ -255,12 +315,48 @@ inline fn Sweep.pass(
   @innermost[Int(message)] = method
 }
 
-// Visits nodes whose leaves make up exactly this stretch, and at most two on each level.
-fn each_covering_node(stretch: Stretch, leaf_count: Size, visit: fn(Int)) {
+// Lists a method at nodes whose leaves make up exactly this stretch, and at most two on each level.
+fn add_covering_nodes(
+  edit entries: List<Entry<MethodId>>,
+  method: MethodId,
+  stretch: Stretch,
+  leaf_count: Size,
+) {
+  proved require 0 < leaf_count <= image.max_things and stretch.end <= leaf_count
+  proved require every entry in entries { entry.row < 2 * leaf_count }
+  claim never panics
+  claim every entry in entries { entry.row < 2 * leaf_count }
+  claim every id: MethodId {
+    every position in 0..leaf_count {
+      is_listed(entries, id, leaf_count + position)
+        == (is_listed(old entries, id, leaf_count + position)
+          or (id == method and stretch.holds(position)))
+    }
+  }
+
   var low = leaf_count + stretch.start, high = leaf_count + stretch.end
   while low < high {
-    if low % 2 == 1 { visit(low) }
-    if high % 2 == 1 { visit(high - 1) }
+    invariant 1 <= low and high <= 2 * leaf_count
+    invariant every entry in entries { entry.row < 2 * leaf_count }
+    invariant every id: MethodId {
+      every leaf in leaf_count..2 * leaf_count {
+        (is_listed(entries, id, leaf) or (id == method and any_above(low, high, leaf)))
+          == (is_listed(old entries, id, leaf)
+            or (id == method and stretch.holds(leaf - leaf_count)))
+      }
+    }
+
+    prove every leaf in leaf_count..2 * leaf_count {
+      any_above(low, high, leaf)
+        == ((low % 2 == 1 and is_above(low, leaf))
+          or (high % 2 == 1 and is_above(high - 1, leaf))
+          or any_above((low + 1) / 2, high / 2, leaf))
+    } by {
+      run_moves_up(low, high, leaf)
+    }
+
+    if low % 2 == 1 { entries.push(Entry { row: u32(low), item: method }) }
+    if high % 2 == 1 { entries.push(Entry { row: u32(high - 1), item: method }) }
     (low, high) = ((low + 1) / 2, high / 2)
   }
 }

@@ -12,8 +12,7 @@ test "hands out what the model finds, in whatever order the classes come alive" 
     var dispatch = Dispatch(source), seen = Set<MethodId>()
     for class in classes {
       answers = Set.of(all_answers[class].values())
-      var visited = Set<MethodId>()
-      dispatch.each_new_answer(class, method => { visited.add(method) })
+      visited = Set.of(dispatch.new_answers(proof_only(source), class))
       seen.add_all(visited)
       expect answers.has_all(visited) and seen.has_all(answers)
     }

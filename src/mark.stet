@@ -105,13 +105,16 @@ fn Marks.follow_message(edit self, implementors: [MethodId]) {
 
 // Wakes the methods whose messages are live, and were waiting for a receiver.
 fn Marks.follow_class(edit self, source: Image, edit dispatch: Dispatch, class: ClassId) {
-  dispatch.each_new_answer(class, method => {
-    if @receivers[method] is not none { return }
+  require Int(class) < source.classes.size
+  proved require dispatch.is_for(source)
+
+  for method in dispatch.new_answers(proof_only(source), class) {
+    if @receivers[method] is not none { continue }
     @receivers[method] = class
     if @is_live(:message(source.methods[method].message)) {
       @reach(:method(method), :received_by(class))
     }
-  })
+  }
 }
 
 fn Marks.follow_links(edit self, actor: Actor, links: [Link]) {

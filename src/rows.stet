@@ -124,7 +124,7 @@ proof fn row_only_grows<T: Plain>(entries: [Entry<T>], count: Int, more: Int, ro
 
 // Sorts items into rows by counting, and keeps their order within a row.
 pub fn grouped<T: Plain>(row_count: Size, entries: [Entry<T>]) -> Rows<T> {
-  require every entry in entries { entry.row < row_count }
+  proved require every entry in entries { entry.row < row_count }
   claim never panics
   claim result.row_count() == row_count
   claim every entry in entries { result.at(entry.row).has(entry.item) }
