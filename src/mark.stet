@@ -4,7 +4,8 @@
 // They may turn up in either order, so whichever comes second finds the method waiting.
 import ./dispatch { Dispatch }
 import ./image { ClassId, Image, Link, MessageId, MethodId, ObjectId }
-import ./rows { Rows }
+import ./rows { Entry, Rows }
+import ./rules { is_reason, receives }
 
 // A message is live if it may be sent, and a class is live if it may have an instance.
 pub type Thing = message(MessageId) | class(ClassId) | method(MethodId) | object(ObjectId)
@@ -25,6 +26,7 @@ pub data Step { thing: Thing, cause: Cause }
 pub type StepId = index of Marks.steps
 
 pub type Marks {
+  pub readonly source: ProofOnly<Image>,
   // A step for each live thing. Whatever its cause relies on has an earlier step.
   pub readonly steps: List<Step> = [],
   messages: SideTable<MessageId, StepId?>,
@@ -33,6 +35,50 @@ pub type Marks {
   objects: SideTable<ObjectId, StepId?>,
   receivers: SideTable<MethodId, ClassId?>,
 }
+  claim @source.is_well_formed()
+  claim @messages.items.size == @source.messages.size
+    and @classes.items.size == @source.classes.size
+  claim @methods.items.size == @receivers.items.size == @source.methods.size
+  claim @objects.items.size == @source.objects.size
+
+  // The tables are an index of the steps, and nothing has two steps.
+  claim every index, step in @steps { @rank(step.thing) == index }
+  claim every thing: Thing {
+    if @has(thing) {
+      @rank(thing) < @steps.size and @steps[@rank(thing)].thing == thing
+    }
+  }
+  claim @steps.size
+    == marked_count(@messages.items)
+      + marked_count(@classes.items)
+      + marked_count(@methods.items)
+      + marked_count(@objects.items)
+
+  // Each reason is true, and relies only on earlier steps, so it leads back to the controller.
+  claim every index, step in @steps {
+    is_reason(@source, step.thing, step.cause, other => 0 <= @rank(other) < index)
+  }
+  claim every method, receiver in @receivers.items {
+    if receiver is some(class) {
+      @has(:class(class)) and receives(@source, Int(class), method)
+    }
+  }
+
+spec fn marked_count(table: [StepId?]) -> Int { table.count(step => step is not none) }
+
+// The position of a thing's step, or -1 if it has none.
+pub spec fn Marks.rank(self, thing: Thing) -> Int {
+  entry = match thing {
+    :message(id) => @messages.items.get(Int(id))
+    :class(id) => @classes.items.get(Int(id))
+    :method(id) => @methods.items.get(Int(id))
+    :object(id) => @objects.items.get(Int(id))
+  }
+
+  if entry is some(some(step)) { Int(step) } else { -1 }
+}
+
+pub spec fn Marks.has(self, thing: Thing) -> Bool { @rank(thing) >= 0 }
 
 // Returns none if the thing isn't live.
 pub inline fn Marks.step_of(self, thing: Thing) -> StepId? {
@@ -51,8 +97,11 @@ pub fn Marks.receiver_of(self, method: MethodId) -> ClassId? { @receivers[method
 
 pub fn mark(source: Image) -> Marks {
   proved require source.is_well_formed()
+  claim never panics
+  claim identical(result.source, source)
 
   var marks = Marks {
+    source: proof_only(source),
     messages: SideTable.filled(source.messages, none),
     classes: SideTable.filled(source.classes, none),
     methods: SideTable.filled(source.methods, none),
@@ -61,14 +110,14 @@ pub fn mark(source: Image) -> Marks {
   }
 
   var dispatch = Dispatch(source)
-  implementors = rows.grouped(source.messages.size, List.filled_by(source.methods.size, index => {
-    rows.Entry { row: u32(source.methods[index].message), item: MethodId(index) }
-  }))
+  implementors = implementors_in(source)
 
   // The steps are the work queue too. Taking them in order keeps the explanations short.
   marks.follow_links(:controller, source.roots)
   var done = 0
   while done < marks.steps.size {
+    invariant done >= 0 and identical(marks.source, source) and dispatch.is_for(source)
+
     match marks.steps[done].thing {
       :message(id) => marks.follow_message(implementors.row(Int(id)))
       :class(id) => marks.follow_class(source, edit dispatch, id)
@@ -82,8 +131,42 @@ pub fn mark(source: Image) -> Marks {
   marks
 }
 
+// Returns a row of methods for each message.
+fn implementors_in(source: Image) -> Rows<MethodId> {
+  proved require source.is_well_formed()
+  claim result.row_count() == source.messages.size
+  claim every message in 0..source.messages.size {
+    every id: MethodId {
+      result.at(message).has(id)
+        == (Int(id) < source.methods.size and Int(source.methods[id].message) == message)
+    }
+  }
+
+  entries = List.filled_by(source.methods.size, index => Entry {
+    row: u32(source.methods[index].message),
+    item: MethodId(index),
+  })
+
+  rows.grouped(source.messages.size, entries)
+}
+
+// Whether these marks have all of the steps that the earlier ones had.
+spec fn Marks.extends(self, earlier: Marks) -> Bool {
+  identical(@source, earlier.source)
+    and earlier.steps.size <= @steps.size
+    and (every index, step in earlier.steps { @steps[index] == step })
+    and (every thing: Thing {
+      if earlier.has(thing) { @rank(thing) == earlier.rank(thing) }
+    })
+}
+
 // The first cause that's found is the one that's kept.
 inline fn Marks.reach(edit self, thing: Thing, cause: Cause) {
+  proved require rules.exists(@source, thing)
+  proved require is_reason(@source, thing, cause, other => @has(other))
+  claim never panics
+  claim @has(thing) and @extends(old self)
+
   if @is_live(thing) { return }
 
   step = StepId(@steps.size)
@@ -98,17 +181,27 @@ inline fn Marks.reach(edit self, thing: Thing, cause: Cause) {
 
 // Wakes the methods that had a receiver, and were waiting for their message.
 fn Marks.follow_message(edit self, implementors: [MethodId]) {
+  proved require every id in implementors {
+    Int(id) < @source.methods.size and @has(:message(@source.methods[id].message))
+  }
+
+  claim @extends(old self)
+
   for method in implementors {
+    invariant @extends(old self)
+
     if @receivers[method] is some(class) { @reach(:method(method), :received_by(class)) }
   }
 }
 
 // Wakes the methods whose messages are live, and were waiting for a receiver.
 fn Marks.follow_class(edit self, source: Image, edit dispatch: Dispatch, class: ClassId) {
-  require Int(class) < source.classes.size
-  proved require dispatch.is_for(source)
+  proved require identical(@source, source) and dispatch.is_for(source) and @has(:class(class))
+  claim @extends(old self)
 
   for method in dispatch.new_answers(proof_only(source), class) {
+    invariant @extends(old self)
+
     if @receivers[method] is not none { continue }
     @receivers[method] = class
     if @is_live(:message(source.methods[method].message)) {
@@ -118,7 +211,13 @@ fn Marks.follow_class(edit self, source: Image, edit dispatch: Dispatch, class: 
 }
 
 fn Marks.follow_links(edit self, actor: Actor, links: [Link]) {
+  proved require links == rules.links_of(@source, actor)
+  proved require rules.is_active(actor, thing => @has(thing))
+  claim @extends(old self)
+
   for link in links {
+    invariant @extends(old self)
+
     match link {
       :sends(message) => @reach(:message(message), :sent_by(actor))
       :builds(message) => @reach(:message(message), :built_by(actor))
@@ -130,8 +229,13 @@ fn Marks.follow_links(edit self, actor: Actor, links: [Link]) {
 }
 
 fn Marks.follow_object(edit self, source: Image, holder: ObjectId) {
+  proved require identical(@source, source) and @has(:object(holder))
+  claim @extends(old self)
+
   @reach(:class(source.objects[holder].class), :class_of(holder))
   for slot in source.slots.row(Int(holder)) {
+    invariant @extends(old self)
+
     match slot {
       :object(object) => @reach(:object(object), :held_by(holder))
       :message(message) => @reach(:message(message), :held_by(holder))

@@ -1,5 +1,6 @@
 // SPEC.md's rules, as the claims use them. None of this is in the program, or calls any that is.
-import ./image { Image }
+import ./image { Image, Link, Slot }
+import ./mark { Actor, Cause, Thing }
 
 pub spec fn defines(world: Image, class: Int, message: Int, method: Int) -> Bool {
   0 <= method < world.methods.size
@@ -29,4 +30,55 @@ pub spec fn answers(world: Image, class: Int, message: Int, method: Int) -> Bool
 pub spec fn receives(world: Image, class: Int, method: Int) -> Bool {
   0 <= method < world.methods.size
     and answers(world, class, Int(world.methods[method].message), method)
+}
+
+pub spec fn exists(world: Image, thing: Thing) -> Bool {
+  match thing {
+    :message(id) => Int(id) < world.messages.size
+    :class(id) => Int(id) < world.classes.size
+    :method(id) => Int(id) < world.methods.size
+    :object(id) => Int(id) < world.objects.size
+  }
+}
+
+pub spec fn links_of(world: Image, actor: Actor) -> [Link] {
+  if actor is :method(id) { world.links.at(Int(id)) } else { world.roots }
+}
+
+// The controller is always at work, and a method is if it's live.
+pub spec fn is_active(actor: Actor, is_live: fn(Thing) -> Bool) -> Bool {
+  if actor is :method(id) { is_live(:method(id)) } else { true }
+}
+
+pub spec fn does(world: Image, actor: Actor, link: Link, is_live: fn(Thing) -> Bool) -> Bool {
+  is_active(actor, is_live) and links_of(world, actor).has(link)
+}
+
+// Whether the cause is true of the image, relies only on what's live, and makes the thing live.
+// These are all of the ways in which anything may stay.
+pub spec fn is_reason(
+  world: Image,
+  thing: Thing,
+  cause: Cause,
+  is_live: fn(Thing) -> Bool,
+) -> Bool {
+  match cause {
+    :sent_by(actor) => thing is :message(id) and does(world, actor, :sends(id), is_live)
+    :built_by(actor) => thing is :message(id) and does(world, actor, :builds(id), is_live)
+    :created_by(actor) => thing is :class(id) and does(world, actor, :creates(id), is_live)
+    :called_by(actor) => thing is :method(id) and does(world, actor, :calls(id), is_live)
+    :used_by(actor) => thing is :object(id) and does(world, actor, :uses(id), is_live)
+    :held_by(holder) => is_live(:object(holder)) and match thing {
+      :object(id) => world.slots.at(Int(holder)).has(Slot.object(id))
+      :message(id) => world.slots.at(Int(holder)).has(Slot.message(id))
+      :class(_) | :method(_) => false
+    }
+    :class_of(object) => is_live(:object(object))
+      and Int(object) < world.objects.size
+      and thing == :class(world.objects[object].class)
+    :received_by(class) => is_live(:class(class))
+      and thing is :method(id)
+      and receives(world, Int(class), Int(id))
+      and is_live(:message(world.methods[id].message))
+  }
 }
