@@ -303,6 +303,8 @@ inline fn Sweep.pass(
       }
     }
 
+    decreases if top is some(id) { reaches[Int(id)].family.start + 1 } else { 0 }
+
     top = @overridden[open]
   }
 

@@ -5,7 +5,9 @@
 import ./dispatch { Dispatch }
 import ./image { ClassId, Image, Link, MessageId, MethodId, ObjectId }
 import ./rows { Entry, Rows }
-import ./rules { is_reason, receives }
+import ./rules { is_complete, is_reason, receives }
+
+part proofs/mark
 
 // A message is live if it may be sent, and a class is live if it may have an instance.
 pub type Thing = message(MessageId) | class(ClassId) | method(MethodId) | object(ObjectId)
@@ -98,7 +100,12 @@ pub fn Marks.receiver_of(self, method: MethodId) -> ClassId? { @receivers[method
 pub fn mark(source: Image) -> Marks {
   proved require source.is_well_formed()
   claim never panics
+  claim terminates
   claim identical(result.source, source)
+
+  // Nothing that's needed is left out.
+  claim is_complete(source, thing => result.has(thing))
+  claim result.has_all_receivers()
 
   var marks = Marks {
     source: proof_only(source),
@@ -117,7 +124,12 @@ pub fn mark(source: Image) -> Marks {
   var done = 0
   while done < marks.steps.size {
     invariant done >= 0 and identical(marks.source, source) and dispatch.is_for(source)
+    invariant every link in source.roots { marks.has(rules.target_of(link)) }
+    invariant every method in dispatch.returned { marks.has_receiver(Int(method)) }
+    invariant marks.has_followed(done)
+    decreases source.thing_count() - done
 
+    prove rules.exists(source, marks.steps[done].thing)
     match marks.steps[done].thing {
       :message(id) => marks.follow_message(implementors.row(Int(id)))
       :class(id) => marks.follow_class(source, edit dispatch, id)
@@ -150,16 +162,6 @@ fn implementors_in(source: Image) -> Rows<MethodId> {
   rows.grouped(source.messages.size, entries)
 }
 
-// Whether these marks have all of the steps that the earlier ones had.
-spec fn Marks.extends(self, earlier: Marks) -> Bool {
-  identical(@source, earlier.source)
-    and earlier.steps.size <= @steps.size
-    and (every index, step in earlier.steps { @steps[index] == step })
-    and (every thing: Thing {
-      if earlier.has(thing) { @rank(thing) == earlier.rank(thing) }
-    })
-}
-
 // The first cause that's found is the one that's kept.
 inline fn Marks.reach(edit self, thing: Thing, cause: Cause) {
   proved require rules.exists(@source, thing)
@@ -186,9 +188,15 @@ fn Marks.follow_message(edit self, implementors: [MethodId]) {
   }
 
   claim @extends(old self)
+  claim every id in implementors {
+    if @has_receiver(Int(id)) { @has(:method(id)) }
+  }
 
-  for method in implementors {
+  for at, method in implementors {
     invariant @extends(old self)
+    invariant every id in implementors[..at] {
+      if @has_receiver(Int(id)) { @has(:method(id)) }
+    }
 
     if @receivers[method] is some(class) { @reach(:method(method), :received_by(class)) }
   }
@@ -197,10 +205,15 @@ fn Marks.follow_message(edit self, implementors: [MethodId]) {
 // Wakes the methods whose messages are live, and were waiting for a receiver.
 fn Marks.follow_class(edit self, source: Image, edit dispatch: Dispatch, class: ClassId) {
   proved require identical(@source, source) and dispatch.is_for(source) and @has(:class(class))
-  claim @extends(old self)
+  proved require every method in dispatch.returned { @has_receiver(Int(method)) }
+  claim @extends(old self) and @woke_new_receivers(old self) and dispatch.is_for(source)
+  claim every method in dispatch.returned { @has_receiver(Int(method)) }
+  claim @has_receivers_for(class)
 
-  for method in dispatch.new_answers(proof_only(source), class) {
-    invariant @extends(old self)
+  answers = dispatch.new_answers(proof_only(source), class)
+  for at, method in answers {
+    invariant @extends(old self) and @woke_new_receivers(old self)
+    invariant every id in answers[..at] { @has_receiver(Int(id)) }
 
     if @receivers[method] is not none { continue }
     @receivers[method] = class
@@ -214,9 +227,10 @@ fn Marks.follow_links(edit self, actor: Actor, links: [Link]) {
   proved require links == rules.links_of(@source, actor)
   proved require rules.is_active(actor, thing => @has(thing))
   claim @extends(old self)
+  claim every link in links { @has(rules.target_of(link)) }
 
-  for link in links {
-    invariant @extends(old self)
+  for at, link in links {
+    invariant @extends(old self) and every done in links[..at] { @has(rules.target_of(done)) }
 
     match link {
       :sends(message) => @reach(:message(message), :sent_by(actor))
@@ -231,10 +245,13 @@ fn Marks.follow_links(edit self, actor: Actor, links: [Link]) {
 fn Marks.follow_object(edit self, source: Image, holder: ObjectId) {
   proved require identical(@source, source) and @has(:object(holder))
   claim @extends(old self)
+  claim rules.has_targets(source, :object(holder), thing => @has(thing))
 
   @reach(:class(source.objects[holder].class), :class_of(holder))
-  for slot in source.slots.row(Int(holder)) {
-    invariant @extends(old self)
+  slots = source.slots.row(Int(holder))
+  for at, slot in slots {
+    invariant @extends(old self) and @has(:class(source.objects[holder].class))
+    invariant every done in slots[..at] { rules.has_target(done, thing => @has(thing)) }
 
     match slot {
       :object(object) => @reach(:object(object), :held_by(holder))

@@ -3,7 +3,7 @@
 
 pub type Rows<T> {
   pub readonly items: List<T> = [],
-  ends: List<Size> = [],  // where each finished row ends in `items`
+  pub readonly ends: List<Size> = [],  // where each finished row ends in `items`
 }
   claim every i, end in @ends {
     end <= @items.size and every j in 0..i { @ends[j] <= end }
@@ -62,6 +62,8 @@ pub fn Rows.end_row(edit self) {
 }
 
 pub fn Rows.row(self, index: Int) -> [T] {
+  require 0 <= index < @ends.size
+  claim never panics
   claim result == @at(index)
 
   start = if index == 0 { 0 } else { @ends[index - 1] }

@@ -1,5 +1,5 @@
 // SPEC.md's rules, as the claims use them. None of this is in the program, or calls any that is.
-import ./image { Image, Link, Slot }
+import ./image { ClassId, Image, Link, MethodId, Slot }
 import ./mark { Actor, Cause, Thing }
 
 pub spec fn defines(world: Image, class: Int, message: Int, method: Int) -> Bool {
@@ -81,4 +81,49 @@ pub spec fn is_reason(
       and receives(world, Int(class), Int(id))
       and is_live(:message(world.methods[id].message))
   }
+}
+
+pub spec fn target_of(link: Link) -> Thing {
+  match link {
+    :sends(id) | :builds(id) => :message(id)
+    :creates(id) => :class(id)
+    :calls(id) => :method(id)
+    :uses(id) => :object(id)
+  }
+}
+
+pub spec fn has_target(slot: Slot, is_live: fn(Thing) -> Bool) -> Bool {
+  match slot {
+    :object(id) => is_live(:object(id))
+    :message(id) => is_live(:message(id))
+    :nil | :number(_) => true
+  }
+}
+
+// Whether all that a method or an object refers to is live.
+pub spec fn has_targets(world: Image, thing: Thing, is_live: fn(Thing) -> Bool) -> Bool {
+  match thing {
+    :method(id) => every link in world.links.at(Int(id)) { is_live(target_of(link)) }
+    :object(id) => Int(id) < world.objects.size
+      and is_live(:class(world.objects[id].class))
+      and every slot in world.slots.at(Int(id)) { has_target(slot, is_live) }
+    :message(_) | :class(_) => true
+  }
+}
+
+// Whether nothing is missing: no run that starts at the controller can reach what isn't live.
+pub spec fn is_complete(world: Image, is_live: fn(Thing) -> Bool) -> Bool {
+  (every link in world.roots { is_live(target_of(link)) })
+    and (every thing: Thing {
+      if is_live(thing) { has_targets(world, thing, is_live) }
+    })
+    and (every class: ClassId {
+      every method: MethodId {
+        if is_live(:class(class))
+            and receives(world, Int(class), Int(method))
+            and is_live(:message(world.methods[method].message)) {
+          is_live(:method(method))
+        }
+      }
+    })
 }
