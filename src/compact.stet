@@ -1,30 +1,72 @@
 // Copies what's live to a new image, and renumbers it.
 import ./image { Class, ClassId, Image, Link, MessageId, Method, MethodId, Object, ObjectId, Slot }
-import ./mark { Marks }
+import ./mark { Marks, Thing }
 import ./numbering { Numbering }
+import ./rules
 import ./same_answers { is_renumbered }
 
 // What stays, and its new numbers.
 pub data Plan { messages: Numbering, classes: Numbering, methods: Numbering, objects: Numbering }
 
+pub spec fn Plan.keeps(self, thing: Thing) -> Bool {
+  match thing {
+    :message(id) => @messages.keeps(Int(id))
+    :class(id) => @classes.keeps(Int(id))
+    :method(id) => @methods.keeps(Int(id))
+    :object(id) => @objects.keeps(Int(id))
+  }
+}
+
+// Whether this is a plan for the image, and keeps whatever a kept thing refers to.
+pub spec fn Plan.fits(self, source: Image) -> Bool {
+  @messages.new_numbers.size == source.messages.size
+    and @classes.new_numbers.size == source.classes.size
+    and @methods.new_numbers.size == source.methods.size
+    and @objects.new_numbers.size == source.objects.size
+    and (every link in source.roots { @keeps(rules.target_of(link)) })
+    and (every thing: Thing {
+      if @keeps(thing) { rules.has_targets(source, thing, other => @keeps(other)) }
+    })
+    and (every index, class in source.classes {
+      if @classes.keeps(index) and class.parent is some(parent) { @keeps(:class(parent)) }
+    })
+    and (every index, method in source.methods {
+      if @methods.keeps(index) {
+        @keeps(:class(method.owner)) and @keeps(:message(method.message))
+      }
+    })
+}
+
 // A little more stays than is live. A method that's only called still needs its name and its class,
 // and a class needs its ancestors to inherit through, even if those have no instances or methods.
 pub fn plan(source: Image, marks: Marks) -> Plan {
-  // Just the marked methods and objects stay, and so does each marked message and class.
-  claim every i in 0..source.methods.size {
-    result.methods.keeps(i) == marks.is_live(:method(MethodId(i)))
+  proved require identical(marks.source, source)
+  proved require rules.is_complete(source, thing => marks.has(thing))
+  claim never panics
+  claim result.fits(source)
+
+  // All that's marked stays, and no other method or object does.
+  claim every thing: Thing {
+    if marks.has(thing) { result.keeps(thing) }
   }
 
-  claim every i in 0..source.objects.size {
-    result.objects.keeps(i) == marks.is_live(:object(ObjectId(i)))
+  claim every id: MethodId { result.keeps(:method(id)) == marks.has(:method(id)) }
+  claim every id: ObjectId { result.keeps(:object(id)) == marks.has(:object(id)) }
+
+  // Any other name or class stays only for the sake of a kept method or subclass.
+  claim every id: MessageId {
+    if result.keeps(:message(id)) and not marks.has(:message(id)) {
+      any index, method in source.methods { result.methods.keeps(index) and method.message == id }
+    }
   }
 
-  claim every i in 0..source.messages.size {
-    if marks.is_live(:message(MessageId(i))) { result.messages.keeps(i) }
-  }
-
-  claim every i in 0..source.classes.size {
-    if marks.is_live(:class(ClassId(i))) { result.classes.keeps(i) }
+  claim every id: ClassId {
+    if result.keeps(:class(id)) and not marks.has(:class(id)) {
+      (any index, method in source.methods { result.methods.keeps(index) and method.owner == id })
+        or (any index, class in source.classes {
+          result.classes.keeps(index) and class.parent == id
+        })
+    }
   }
 
   var messages = List.filled_by(source.messages.size, i => marks.is_live(:message(MessageId(i))))
@@ -33,12 +75,20 @@ pub fn plan(source: Image, marks: Marks) -> Plan {
   objects = List.filled_by(source.objects.size, i => marks.is_live(:object(ObjectId(i))))
 
   for index, method in source.methods {
-    invariant every i in 0..messages.size {
-      if marks.is_live(:message(MessageId(i))) { messages[i] }
+    invariant every id: MessageId {
+      if Int(id) < messages.size {
+        messages[Int(id)]
+          == (marks.has(:message(id))
+            or any done in 0..index { methods[done] and source.methods[done].message == id })
+      }
     }
 
-    invariant every i in 0..classes.size {
-      if marks.is_live(:class(ClassId(i))) { classes[i] }
+    invariant every id: ClassId {
+      if Int(id) < classes.size {
+        classes[Int(id)]
+          == (marks.has(:class(id))
+            or any done in 0..index { methods[done] and source.methods[done].owner == id })
+      }
     }
 
     if methods[index] {
@@ -58,7 +108,17 @@ pub fn plan(source: Image, marks: Marks) -> Plan {
 }
 
 pub fn Plan.apply(self, source: Image) -> Image {
+  proved require source.is_well_formed() and @fits(source)
+  claim never panics
   claim is_renumbered(self, source, result)
+
+  prove every index in @methods.old_numbers {
+    rules.has_targets(source, :method(MethodId(index)), thing => @keeps(thing))
+  }
+
+  prove every index in @objects.old_numbers {
+    rules.has_targets(source, :object(ObjectId(index)), thing => @keeps(thing))
+  }
 
   var small = Image {
     messages: @messages.old_numbers.map(index => source.messages[index]),
@@ -87,20 +147,45 @@ pub fn Plan.apply(self, source: Image) -> Image {
   small
 }
 
-fn Plan.message_id(self, id: MessageId) -> MessageId { MessageId(@messages.of(u32(id))) }
-fn Plan.class_id(self, id: ClassId) -> ClassId { ClassId(@classes.of(u32(id))) }
-fn Plan.method_id(self, id: MethodId) -> MethodId { MethodId(@methods.of(u32(id))) }
-fn Plan.object_id(self, id: ObjectId) -> ObjectId { ObjectId(@objects.of(u32(id))) }
+fn Plan.message_id(self, id: MessageId) -> MessageId {
+  proved require @keeps(:message(id))
+
+  MessageId(@messages.of(u32(id)))
+}
+
+fn Plan.class_id(self, id: ClassId) -> ClassId {
+  proved require @keeps(:class(id))
+
+  ClassId(@classes.of(u32(id)))
+}
+
+fn Plan.method_id(self, id: MethodId) -> MethodId {
+  proved require @keeps(:method(id))
+
+  MethodId(@methods.of(u32(id)))
+}
+
+fn Plan.object_id(self, id: ObjectId) -> ObjectId {
+  proved require @keeps(:object(id))
+
+  ObjectId(@objects.of(u32(id)))
+}
 
 fn Plan.class(self, class: Class) -> Class {
+  proved require if class.parent is some(parent) { @keeps(:class(parent)) }
+
   Class { name: class.name, parent: class.parent.map(parent => @class_id(parent)) }
 }
 
 fn Plan.method(self, method: Method) -> Method {
+  proved require @keeps(:class(method.owner)) and @keeps(:message(method.message))
+
   Method { owner: @class_id(method.owner), message: @message_id(method.message) }
 }
 
 fn Plan.link(self, link: Link) -> Link {
+  proved require @keeps(rules.target_of(link))
+
   match link {
     :sends(message) => :sends(@message_id(message))
     :builds(message) => :builds(@message_id(message))
@@ -111,6 +196,8 @@ fn Plan.link(self, link: Link) -> Link {
 }
 
 fn Plan.slot(self, slot: Slot) -> Slot {
+  proved require rules.has_target(slot, thing => @keeps(thing))
+
   match slot {
     :object(object) => :object(@object_id(object))
     :message(message) => :message(@message_id(message))

@@ -6,6 +6,8 @@ import ./mark { Actor, Marks, Step, Thing }
 
 // Passes `add` a line for each method that stays, and for each that goes if `with_dropped` is true.
 pub fn report<E>(world: World, marks: Marks, plan: Plan, with_dropped: Bool, add: fn(Str) fails E) {
+  proved require identical(marks.source, world.image)
+
   has_heir = classes_with_live_heirs(world.image, marks)
   var line = ""
   for id: MethodId, _ in world.image.methods {
@@ -38,6 +40,8 @@ pub fn summary(before: Image, after: Image, size_before: Size, size_after: Size)
 
 // Returns the whole chain of reasons for one method, from the controller on, or why it's dropped.
 pub fn why(world: World, marks: Marks, id: MethodId) -> Text {
+  proved require identical(marks.source, world.image)
+
   name = world.image.method_name(id)
   last = marks.step_of(:method(id)) else {
     has_heir = classes_with_live_heirs(world.image, marks)
@@ -146,6 +150,8 @@ fn why_dropped(source: Image, marks: Marks, has_heir: [Bool], id: MethodId) -> T
 
 // For each class, says whether it or any class below it is live.
 fn classes_with_live_heirs(source: Image, marks: Marks) -> List<Bool> {
+  proved require identical(marks.source, source)
+
   var has_heir = List.filled_by(source.classes.size, i => marks.is_live(:class(ClassId(i))))
   source.add_ancestors(edit has_heir)
   has_heir

@@ -94,13 +94,37 @@ pub fn Image.method_starts(self) -> List<Size> {
   starts
 }
 
+pub spec fn Image.has_chosen_subclass(self, chosen: [Bool], parent: Int) -> Bool {
+  any index, class in @classes {
+    chosen.get(index) == true and class.parent is some(id) and Int(id) == parent
+  }
+}
+
 // Given a flag for each class, sets it for every ancestor of a class that has it.
 pub fn Image.add_ancestors(self, edit chosen: [Bool]) {
+  proved require @has_parents_first() and chosen.size == @classes.size
+  claim never panics
   claim every index, was_chosen in old chosen {
     if was_chosen { chosen[index] }
   }
 
+  claim every index, class in @classes {
+    if chosen[index] and class.parent is some(parent) { chosen[Int(parent)] }
+  }
+
+  claim every index, was_chosen in old chosen {
+    if chosen[index] { was_chosen or @has_chosen_subclass(chosen, index) }
+  }
+
   for index, class in reverse @classes {
+    invariant every other, was_chosen in old chosen {
+      if was_chosen { chosen[other] } else if chosen[other] { @has_chosen_subclass(chosen, other) }
+    }
+
+    invariant every other in index..@classes.size {
+      if chosen[other] and @classes[other].parent is some(parent) { chosen[Int(parent)] }
+    }
+
     if chosen[index] and class.parent is some(parent) { chosen[Int(parent)] = true }
   }
 }

@@ -14,6 +14,8 @@ pub type Numbering {
     }
   }
 
+  claim @old_numbers.size <= @new_numbers.size
+
   // The order stays, so parents still come before their subclasses.
   claim every i in 0..@old_numbers.size {
     every j in i + 1..@old_numbers.size { @old_numbers[i] < @old_numbers[j] }
@@ -42,6 +44,8 @@ pub spec fn Numbering.keeps(self, old_number: Int) -> Bool {
 }
 
 pub fn Numbering.of(self, old_number: u32) -> u32 {
+  proved require @keeps(old_number)
+  claim never panics
   claim result < @old_numbers.size and @old_numbers[result] == old_number
 
   @new_numbers[old_number] else panic("whatever a kept thing refers to is kept too")
