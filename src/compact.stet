@@ -2,8 +2,10 @@
 import ./image { Class, ClassId, Image, Link, MessageId, Method, MethodId, Object, ObjectId, Slot }
 import ./mark { Marks, Thing }
 import ./numbering { Numbering }
+import ./rows { Rows }
 import ./rules
 import ./same_answers { is_renumbered }
+import ./same_contents { are_same_bytes, are_same_links, are_same_slots, has_same_contents }
 
 // What stays, and its new numbers.
 pub data Plan { messages: Numbering, classes: Numbering, methods: Numbering, objects: Numbering }
@@ -14,6 +16,16 @@ pub spec fn Plan.keeps(self, thing: Thing) -> Bool {
     :class(id) => @classes.keeps(Int(id))
     :method(id) => @methods.keeps(Int(id))
     :object(id) => @objects.keeps(Int(id))
+  }
+}
+
+// How many things of each kind stay.
+spec fn Plan.counts(self) -> image.Counts {
+  image.Counts {
+    messages: @messages.old_numbers.size,
+    classes: @classes.old_numbers.size,
+    methods: @methods.old_numbers.size,
+    objects: @objects.old_numbers.size,
   }
 }
 
@@ -111,16 +123,14 @@ pub fn Plan.apply(self, source: Image) -> Image {
   proved require source.is_well_formed() and @fits(source)
   claim never panics
   claim is_renumbered(self, source, result)
-
-  prove every index in @methods.old_numbers {
-    rules.has_targets(source, :method(MethodId(index)), thing => @keeps(thing))
-  }
+  claim has_same_contents(self, source, result)
+  claim result.is_well_formed()
 
   prove every index in @objects.old_numbers {
     rules.has_targets(source, :object(ObjectId(index)), thing => @keeps(thing))
   }
 
-  var small = Image {
+  Image {
     messages: @messages.old_numbers.map(index => source.messages[index]),
     classes: @classes.old_numbers.map(index => @class(source.classes[index])),
     methods: @methods.old_numbers.map(index => @method(source.methods[index])),
@@ -128,20 +138,92 @@ pub fn Plan.apply(self, source: Image) -> Image {
       class: @class_id(source.objects[index].class),
     }),
     roots: source.roots.map(link => @link(link)),
+    links: @links(source),
+    code: kept_bytes(@methods, source.code),
+    slots: @slots(source),
+    data: kept_bytes(@objects, source.data),
+  }
+}
+
+fn Plan.links(self, source: Image) -> Rows<Link> {
+  proved require source.is_well_formed() and @fits(source)
+  claim result.row_count() == @methods.old_numbers.size
+  claim every link in result.items { @counts().has_link(link) }
+  claim every now, before in @methods.old_numbers {
+    are_same_links(self, result.at(now), source.links.at(before))
   }
 
-  for index in @methods.old_numbers {
-    for link in source.links.row(index) { small.links.push(@link(link)) }
-    small.links.end_row()
-    small.code.extend(source.code.row(index))
-    small.code.end_row()
+  var kept = Rows<Link>()
+  for done, index in @methods.old_numbers {
+    invariant kept.row_count() == done and kept.open_row().size == 0
+    invariant every link in kept.items { @counts().has_link(link) }
+    invariant every now in 0..done {
+      are_same_links(self, kept.at(now), source.links.at(@methods.old_numbers[now]))
+    }
+
+    prove rules.has_targets(source, :method(MethodId(index)), thing => @keeps(thing))
+    spec finished = kept
+    row = source.links.row(index)
+    for at, link in row {
+      invariant kept.row_count() == done
+        and every now in 0..done { kept.at(now) == finished.at(now) }
+      invariant every other in kept.items { @counts().has_link(other) }
+      invariant are_same_links(self, kept.open_row(), row[..at])
+
+      kept.push(@link(link))
+    }
+
+    kept.end_row()
   }
 
-  for index in @objects.old_numbers {
-    for slot in source.slots.row(index) { small.slots.push(@slot(slot)) }
-    small.slots.end_row()
-    small.data.extend(source.data.row(index))
-    small.data.end_row()
+  kept
+}
+
+fn Plan.slots(self, source: Image) -> Rows<Slot> {
+  proved require source.is_well_formed() and @fits(source)
+  claim result.row_count() == @objects.old_numbers.size
+  claim every slot in result.items { @counts().has_slot(slot) }
+  claim every now, before in @objects.old_numbers {
+    are_same_slots(self, result.at(now), source.slots.at(before))
+  }
+
+  var kept = Rows<Slot>()
+  for done, index in @objects.old_numbers {
+    invariant kept.row_count() == done and kept.open_row().size == 0
+    invariant every slot in kept.items { @counts().has_slot(slot) }
+    invariant every now in 0..done {
+      are_same_slots(self, kept.at(now), source.slots.at(@objects.old_numbers[now]))
+    }
+
+    prove rules.has_targets(source, :object(ObjectId(index)), thing => @keeps(thing))
+    spec finished = kept
+    row = source.slots.row(index)
+    for at, slot in row {
+      invariant kept.row_count() == done
+        and every now in 0..done { kept.at(now) == finished.at(now) }
+      invariant every other in kept.items { @counts().has_slot(other) }
+      invariant are_same_slots(self, kept.open_row(), row[..at])
+
+      kept.push(@slot(slot))
+    }
+
+    kept.end_row()
+  }
+
+  kept
+}
+
+fn kept_bytes(kept: Numbering, source: Rows<u8>) -> Rows<u8> {
+  proved require kept.new_numbers.size == source.row_count()
+  claim result.row_count() == kept.old_numbers.size and are_same_bytes(kept, result, source)
+
+  var small = Rows<u8>()
+  for done, index in kept.old_numbers {
+    invariant small.row_count() == done and small.open_row().size == 0
+    invariant every now in 0..done { small.at(now) == source.at(kept.old_numbers[now]) }
+
+    small.extend(source.row(index))
+    small.end_row()
   }
 
   small
@@ -185,6 +267,7 @@ fn Plan.method(self, method: Method) -> Method {
 
 fn Plan.link(self, link: Link) -> Link {
   proved require @keeps(rules.target_of(link))
+  claim same_contents.is_same_link(self, result, link) and @counts().has_link(result)
 
   match link {
     :sends(message) => :sends(@message_id(message))
@@ -197,6 +280,7 @@ fn Plan.link(self, link: Link) -> Link {
 
 fn Plan.slot(self, slot: Slot) -> Slot {
   proved require rules.has_target(slot, thing => @keeps(thing))
+  claim same_contents.is_same_slot(self, result, slot) and @counts().has_slot(result)
 
   match slot {
     :object(object) => :object(@object_id(object))

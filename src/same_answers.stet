@@ -5,7 +5,7 @@ import ./numbering { Numbering }
 import ./rules { answers }
 
 // Whether the thing that's now `new_number` was `old_number` in the original.
-spec fn was(numbering: Numbering, new_number: Int, old_number: Int) -> Bool {
+pub spec fn was(numbering: Numbering, new_number: Int, old_number: Int) -> Bool {
   0 <= new_number < numbering.old_numbers.size and numbering.old_numbers[new_number] == old_number
 }
 
