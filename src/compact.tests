@@ -5,8 +5,9 @@ import ./listing
 import ./model
 import ./packed
 import ./show
+import ./strip
 
-fn stripped(source: Image) -> Image { plan(source, mark.mark(source)).apply(source) }
+fn stripped(source: Image) -> Image { strip.strip(source).small }
 
 // What each class runs for each message that it understands, by their names.
 fn answers_by_name(source: Image) -> Map<Text, Map<Text, Text>> {

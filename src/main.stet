@@ -2,13 +2,13 @@
 import cli
 import io
 import system
-import ./compact
 import ./explain
 import ./image { World }
 import ./listing
 import ./mark
 import ./packed
 import ./show
+import ./strip { Stripped }
 
 // Strips a saved object world down to what can run. An image may be a listing or a packed image.
 type Command =
@@ -80,11 +80,9 @@ fn print(write: fn(fn([u8]) fails io.Error) fails io.Error) {
 
 fn print_text(text: Str) { print(add => add(text)) }
 
-fn strip(file: cli.File, options: Strip) {
+fn save_stripped(file: cli.File, options: Strip) {
   world = load(file)
-  marks = mark.mark(world.image)
-  plan = compact.plan(world.image, marks)
-  small = plan.apply(world.image)
+  Stripped { marks, plan, small } = strip.strip(world.image)
   contents = packed.encode(small)
 
   // This comes first, so that the image is saved even if the report is piped to `head`.
@@ -105,7 +103,7 @@ fn why(file: cli.File, name: Str) -> Text {
 
 fn run(command: Command) {
   match command {
-    :strip(file, options) => strip(file, options)
+    :strip(file, options) => save_stripped(file, options)
     :why(file, method) => print_text(why(file, method))
     :pack(file, options) => save(file, options.out, packed.encode(load(file).image))
     :show(file) => print_text(show.listing_of(load(file)))

@@ -2,7 +2,7 @@
 import ./compact { Plan }
 import ./image { Image }
 import ./numbering { Numbering }
-import ./rules { answers }
+import ./rules { answers, defines }
 
 // Whether the thing that's now `new_number` was `old_number` in the original.
 pub spec fn was(numbering: Numbering, new_number: Int, old_number: Int) -> Bool {
@@ -78,5 +78,85 @@ pub proof fn no_answer_appears(
 
   if small.classes[class].parent is some(parent) and Int(parent) < class {
     no_answer_appears(plan, source, small, Int(parent), message, method)
+  }
+}
+
+// If the method that answered is kept, then no other answers in its place.
+proof fn no_other_answers(
+  plan: Plan,
+  source: Image,
+  small: Image,
+  class: Size,
+  message: Size,
+  method: Size,
+) {
+  require is_renumbered(plan, source, small)
+  require class < small.classes.size, message < small.messages.size, method < small.methods.size
+
+  spec old_class = plan.classes.old_numbers[class]
+  spec old_message = plan.messages.old_numbers[message]
+
+  require keeps_answer(plan, source, old_class, old_message)
+  require answers(small, class, message, method)
+
+  claim answers(source, old_class, old_message, plan.methods.old_numbers[method])
+
+  decreases class
+
+  if Int(small.methods[method].owner) != class and small.classes[class].parent is some(parent) {
+    prove every own in 0..source.methods.size {
+      not defines(source, old_class, old_message, own)
+    } by {
+      prove answers(source, old_class, old_message, own)
+      prove plan.methods.new_numbers[own] is some(now) and defines(small, class, message, now)
+    }
+
+    no_other_answers(plan, source, small, Int(parent), message, method)
+  }
+}
+
+pub spec fn keeps_answer(plan: Plan, source: Image, class: Int, message: Int) -> Bool {
+  every method in 0..source.methods.size {
+    if answers(source, class, message, method) { plan.methods.keeps(method) }
+  }
+}
+
+// Whether a class and a message of the original both stay, and the one answers the other with the
+// same method as before, or with none if it had none.
+pub spec fn answers_as_before(
+  plan: Plan,
+  source: Image,
+  small: Image,
+  class: Int,
+  message: Int,
+) -> Bool {
+  some(some(new_class)) = plan.classes.new_numbers.get(class) else return false
+  some(some(new_message)) = plan.messages.new_numbers.get(message) else return false
+  keeps_answer(plan, source, class, message) and every now, before in plan.methods.old_numbers {
+    answers(small, new_class, new_message, now) == answers(source, class, message, before)
+  }
+}
+
+pub proof fn kept_answers_are_the_same(
+  plan: Plan,
+  source: Image,
+  small: Image,
+  class: Int,
+  message: Int,
+) {
+  require is_renumbered(plan, source, small), keeps_answer(plan, source, class, message)
+  require plan.classes.keeps(class), plan.messages.keeps(message)
+  claim answers_as_before(plan, source, small, class, message)
+
+  new_class = plan.classes.new_numbers[class] else 0
+  new_message = plan.messages.new_numbers[message] else 0
+  prove every now, before in plan.methods.old_numbers {
+    answers(small, new_class, new_message, now) == answers(source, class, message, before)
+  } by {
+    if answers(source, class, message, before) {
+      kept_method_still_answers(plan, source, small, new_class, new_message, now)
+    } else {
+      no_other_answers(plan, source, small, new_class, new_message, now)
+    }
   }
 }
