@@ -3,10 +3,23 @@
 import ./compact { Plan }
 import ./image { ClassId, Image, MessageId, MethodId, World }
 import ./mark { Actor, Marks, Step, Thing }
+import ./rules { is_reason }
+
+spec fn is_marked(world: World, marks: Marks) -> Bool {
+  world.is_well_formed() and identical(marks.source, world.image)
+}
+
+// Whether a step is true of the image, and is about what's live.
+spec fn is_true(marks: Marks, step: Step) -> Bool {
+  marks.has(step.thing)
+    and is_reason(marks.source, step.thing, step.cause, other => marks.has(other))
+}
 
 // Passes `add` a line for each method that stays, and for each that goes if `with_dropped` is true.
 pub fn report<E>(world: World, marks: Marks, plan: Plan, with_dropped: Bool, add: fn(Str) fails E) {
-  proved require identical(marks.source, world.image)
+  proved require is_marked(world, marks)
+  proved require plan.methods.new_numbers.size == world.image.methods.size
+  proved require every id: MethodId { plan.keeps(:method(id)) == marks.has(:method(id)) }
 
   has_heir = classes_with_live_heirs(world.image, marks)
   var line = ""
@@ -40,25 +53,17 @@ pub fn summary(before: Image, after: Image, size_before: Size, size_after: Size)
 
 // Returns the whole chain of reasons for one method, from the controller on, or why it's dropped.
 pub fn why(world: World, marks: Marks, id: MethodId) -> Text {
-  proved require identical(marks.source, world.image)
+  proved require is_marked(world, marks) and Int(id) < world.image.methods.size
+  claim never panics
 
   name = world.image.method_name(id)
-  last = marks.step_of(:method(id)) else {
+  if not marks.is_live(:method(id)) {
     has_heir = classes_with_live_heirs(world.image, marks)
     return "{name} is dropped: {why_dropped(world.image, marks, has_heir, id)}\n"
   }
 
-  // A step relies only on earlier ones, so one sweep backward finds all that the last one needs.
-  var needed = Set.of([Thing.method(id)]), chain = List<Step>()
-  for step in reverse marks.steps[..Int(last) + 1] {
-    if needed.has(step.thing) {
-      needed.extend(grounds(world.image, step))
-      chain.push(step)
-    }
-  }
-
   var out = "{name} is kept:\n"
-  for step in reverse chain {
+  for step in reverse chain_from(world.image, marks, :method(id)) {
     out.add("  ")
     add_step(edit out, world, step)
     out.add("\n")
@@ -67,8 +72,72 @@ pub fn why(world: World, marks: Marks, id: MethodId) -> Text {
   out
 }
 
+// Returns the steps that lead from a live thing back to the controller.
+fn chain_from(source: Image, marks: Marks, goal: Thing) -> List<Step> {
+  proved require identical(marks.source, source) and marks.has(goal)
+  claim never panics
+  claim every step in result { is_true(marks, step) }
+
+  // It starts at the goal, and each step is true and relies only on those that follow it.
+  claim result.first() is some(start) and start.thing == goal
+  claim every at, step in result {
+    is_reason(source, step.thing, step.cause, other => is_after(result, at, other))
+  }
+
+  // A step relies only on earlier ones, so one sweep backward finds all that the last one needs.
+  last = marks.step_of(goal) else panic("only live things are explained")
+  var needed = Set.of([goal]), chain = List<Step>()
+  for at, step in reverse marks.steps[..Int(last) + 1] {
+    invariant every taken in chain {
+      at <= marks.rank(taken.thing) and marks.steps[marks.rank(taken.thing)] == taken
+    }
+
+    invariant every i, taken in chain {
+      every j in 0..i { marks.rank(taken.thing) < marks.rank(chain[j].thing) }
+    }
+
+    invariant if at > Int(last) {
+      chain.is_empty() and needed.has(goal)
+    } else {
+      chain.first() is some(end) and end.thing == goal
+    }
+
+    invariant every thing in needed {
+      marks.has(thing) and (marks.rank(thing) < at or chain.any(taken => taken.thing == thing))
+    }
+
+    invariant every taken in chain {
+      is_reason(
+        source,
+        taken.thing,
+        taken.cause,
+        other => needed.has(other) and marks.rank(other) < marks.rank(taken.thing),
+      )
+    }
+
+    if needed.has(step.thing) {
+      needed.extend(grounds(source, step))
+      chain.push(step)
+    }
+  }
+
+  prove every at, step in chain {
+    every other in needed {
+      if marks.rank(other) < marks.rank(step.thing) { is_after(chain, at, other) }
+    }
+  }
+
+  chain
+}
+
+spec fn is_after(chain: [Step], at: Int, thing: Thing) -> Bool {
+  any later, step in chain { later > at and step.thing == thing }
+}
+
 // Returns the things that have to be live for this step to hold.
 fn grounds(source: Image, step: Step) -> List<Thing> {
+  proved require if step.cause is :received_by(_) { is_method(source, step.thing) }
+
   match step.cause {
     :sent_by(actor)
       | :built_by(actor)
@@ -80,16 +149,29 @@ fn grounds(source: Image, step: Step) -> List<Thing> {
   }
 }
 
+spec fn is_method(source: Image, thing: Thing) -> Bool {
+  thing is :method(id) and Int(id) < source.methods.size
+}
+
 fn message_of(source: Image, step: Step) -> MessageId {
+  proved require is_method(source, step.thing)
+
   :method(id) = step.thing else panic("only a method has a receiver")
   source.methods[id].message
 }
 
 fn step_for(marks: Marks, thing: Thing) -> Step {
+  proved require marks.has(thing)
+  claim never panics
+  claim result.thing == thing and is_true(marks, result)
+
   marks.steps[marks.step_of(thing) else panic("only live things are explained")]
 }
 
 fn add_why_kept(edit out: Text, world: World, marks: Marks, id: MethodId) {
+  proved require is_marked(world, marks) and marks.has(:method(id))
+  claim never panics
+
   step = step_for(marks, :method(id))
   :received_by(receiver) = step.cause else return add_step(edit out, world, step)
 
@@ -101,6 +183,15 @@ fn add_why_kept(edit out: Text, world: World, marks: Marks, id: MethodId) {
 }
 
 fn add_step(edit out: Text, world: World, step: Step) {
+  proved require world.is_well_formed() and rules.exists(world.image, step.thing)
+  proved require is_reason(
+    world.image,
+    step.thing,
+    step.cause,
+    other => rules.exists(world.image, other),
+  )
+  claim never panics
+
   match step.cause {
     :sent_by(actor) => out.add("{actor_name(world, actor)} sends ")
     :built_by(actor) => out.add("{actor_name(world, actor)} may build ")
@@ -124,6 +215,9 @@ fn add_step(edit out: Text, world: World, step: Step) {
 }
 
 fn actor_name(world: World, actor: Actor) -> Text {
+  proved require world.is_well_formed()
+  proved require if actor is :method(id) { Int(id) < world.image.methods.size }
+
   match actor {
     :controller => "the controller"
     :method(id) => world.image.method_name(id)
@@ -131,6 +225,10 @@ fn actor_name(world: World, actor: Actor) -> Text {
 }
 
 fn why_dropped(source: Image, marks: Marks, has_heir: [Bool], id: MethodId) -> Text {
+  proved require identical(marks.source, source) and Int(id) < source.methods.size
+  proved require has_heir.size == source.classes.size
+  claim never panics
+
   method = source.methods[id]
   not_sent = "no live code asks for #{source.messages[method.message]}"
   if marks.receiver_of(id) is not none { return not_sent }
@@ -151,6 +249,8 @@ fn why_dropped(source: Image, marks: Marks, has_heir: [Bool], id: MethodId) -> T
 // For each class, says whether it or any class below it is live.
 fn classes_with_live_heirs(source: Image, marks: Marks) -> List<Bool> {
   proved require identical(marks.source, source)
+  claim never panics
+  claim result.size == source.classes.size
 
   var has_heir = List.filled_by(source.classes.size, i => marks.is_live(:class(ClassId(i))))
   source.add_ancestors(edit has_heir)

@@ -41,6 +41,9 @@ pub data World { image: Image, labels: List<Text> = [] }
 
 // An object with no label goes by its number.
 pub fn World.label(self, id: ObjectId) -> Text {
+  proved require @is_well_formed() and Int(id) < @image.objects.size
+  claim never panics
+
   if @labels.is_empty() { "{Int(id)}" } else { @labels[Int(id)] }
 }
 
@@ -53,12 +56,19 @@ pub fn is_name(word: [u8]) -> Bool { word.size > 0 and word.skip(0, name_bytes) 
 
 // Returns a name such as "Bumper.hit".
 pub fn Image.method_name(self, id: MethodId) -> Text {
+  proved require @has_ordered_methods() and Int(id) < @methods.size
+  claim never panics
+
   method = @methods[id]
   "{@classes[method.owner].name}.{@messages[method.message]}"
 }
 
 // Undoes `method_name`.
 pub fn Image.find_method(self, name: Str) -> MethodId? {
+  proved require @is_well_formed()
+  claim never panics
+  claim if result is some(id) { Int(id) < @methods.size }
+
   (class_name, message_name) = name.cut('.')
   wanted = Method {
     owner: ClassId(try @classes.find_where(class => class.name == class_name)),

@@ -102,6 +102,9 @@ fn why(file: cli.File, name: Str) -> Text {
 }
 
 fn run(command: Command) {
+  // Whatever the file holds.
+  claim never panics
+
   match command {
     :strip(file, options) => save_stripped(file, options)
     :why(file, method) => print_text(why(file, method))

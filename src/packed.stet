@@ -49,6 +49,9 @@ Damaged is Shown {
 pub fn is_packed(file: [u8]) -> Bool { file.starts_with(magic) }
 
 pub fn encode(source: Image) -> List<u8> {
+  proved require source.is_well_formed()
+  claim never panics
+
   var out: List<u8> = magic + [version]
   for total in [
     source.messages.size,

@@ -3,6 +3,9 @@ import codec
 import ./image { Link, ObjectId, Slot, World }
 
 pub fn listing_of(world: World) -> Text {
+  proved require world.is_well_formed()
+  claim never panics
+
   source = world.image
   var out = ""
   for name in source.messages { out.add("messages {name}\n") }
@@ -32,6 +35,10 @@ pub fn listing_of(world: World) -> Text {
 }
 
 fn add_links(edit out: Text, world: World, indent: Str, links: [Link]) {
+  proved require world.is_well_formed()
+  proved require every link in links { world.image.counts().has_link(link) }
+  claim never panics
+
   source = world.image
   for link in links {
     match link {
@@ -45,6 +52,10 @@ fn add_links(edit out: Text, world: World, indent: Str, links: [Link]) {
 }
 
 fn add_slots(edit out: Text, world: World, slots: [Slot]) {
+  proved require world.is_well_formed()
+  proved require every slot in slots { world.image.counts().has_slot(slot) }
+  claim never panics
+
   for line in slots.chunks(8) {
     out.add("  slots")
     for slot in line {
