@@ -81,6 +81,17 @@ fn print(write: fn(fn([u8]) fails io.Error) fails io.Error) {
 fn print_text(text: Str) { print(add => add(text)) }
 
 fn save_stripped(file: cli.File, options: Strip) {
+  // What's saved is the result of stripping what was read.
+  claim before io.save(_, saved) {
+    any load returned loaded {
+      any strip.strip(source) returned stripped {
+        identical(source, loaded.image) and any packed.encode(encoded) returned bytes {
+          identical(encoded, stripped.small) and bytes == saved
+        }
+      }
+    }
+  }
+
   world = load(file)
   Stripped { marks, plan, small } = strip.strip(world.image)
   contents = packed.encode(small)
@@ -102,9 +113,6 @@ fn why(file: cli.File, name: Str) -> Text {
 }
 
 fn run(command: Command) {
-  // Whatever the file holds.
-  claim never panics
-
   match command {
     :strip(file, options) => save_stripped(file, options)
     :why(file, method) => print_text(why(file, method))
@@ -114,7 +122,15 @@ fn run(command: Command) {
 }
 
 fn main() -> u8 {
-  claim never uses files except [files.read, save]
+  // Rule 7: the only write is a whole-file save, and never to a file that was read.
+  claim never uses files except [files.read, io.save]
+  claim before io.save(target, _) {
+    io.read returned _
+      and every io.read(original, _) returned _ { io.is_same_file(original, target) returned false }
+  }
+
+  // Rule 6: no file, however damaged, crashes a command.
+  claim never panics
 
   command = cli.read<Command>("winnow") catch e { return cli.report(e) }
   run(command) catch e {
