@@ -7,7 +7,7 @@
 // adds at most two stretches, and a segment tree over the line hands each of them out when the
 // first class inside it is asked about.
 import ./image { Class, ClassId, Image, MessageId, MethodId }
-import ./rows { Entry, Rows }
+import ./rows { Entry, Grouping, Rows }
 import ./rules { receives }
 
 part proofs/layout, proofs/stretches, proofs/tree
@@ -48,17 +48,13 @@ pub fn Dispatch.new(source: Image) -> Dispatch {
   families = lay_out(source)
   stretches = answered_stretches(source, families)
   leaf_count = source.classes.size
-  var entries = List<Entry<MethodId>>()
-  for at, (method, stretch) in stretches {
-    invariant every entry in entries { entry.row < 2 * leaf_count }
-    invariant every id: MethodId {
-      every position in 0..leaf_count {
-        is_listed(entries, id, leaf_count + position) == covers(stretches[..at], Int(id), position)
-      }
-    }
+  spec entries = all_entries(stretches, stretches.size, leaf_count)
+  proof entries_cover(stretches, stretches.size, leaf_count)
 
-    add_covering_nodes(edit entries, method, stretch, leaf_count)
-  }
+  var grouping = Grouping<MethodId>(2 * leaf_count, proof_only(entries))
+  add_stretches(edit grouping, stretches, leaf_count)
+  grouping.start_placing(MethodId(0))
+  add_stretches(edit grouping, stretches, leaf_count)
 
   prove every class, family in families.items {
     every id: MethodId {
@@ -66,7 +62,7 @@ pub fn Dispatch.new(source: Image) -> Dispatch {
     }
   }
 
-  nodes = rows.grouped(2 * leaf_count, entries)
+  nodes = grouping.finish()
   prove lists_answers(source, families.items, nodes) by {
     unfold lists_answers(source, families.items, nodes)
   }
@@ -206,6 +202,7 @@ fn answered_stretches(
 ) -> List<(MethodId, Stretch)> {
   proved require source.is_well_formed() and is_layout(source.classes, families.items)
   claim never panics
+  claim result.size <= 2 * source.methods.size
   claim every (id, stretch) in result {
     Int(id) < source.methods.size and stretch.end <= source.classes.size
   }
@@ -236,6 +233,7 @@ fn answered_stretches(
   for position, class in line {
     invariant sweep.has_stacks(reaches, done) and sweep.has_cuts(reaches, done)
     invariant every method, reach in reaches { done[method] == (reach.family.start < position) }
+    invariant sweep.stretches.size <= done.count(is_done => is_done)
 
     prove every method, reach in reaches {
       (reach.family.start == position) == (starts[Int(class)] <= method < starts[Int(class) + 1])
@@ -247,6 +245,8 @@ fn answered_stretches(
         done[method] == (reach.family.start < position or starts[Int(class)] <= method < index)
       }
 
+      invariant sweep.stretches.size <= done.count(is_done => is_done)
+
       message = source.methods[index].message
       sweep.pass(MethodId(index), message, families[class], proof_only(reaches), proof_only(done))
       spec done = done.with_item_at(index, true)
@@ -256,7 +256,7 @@ fn answered_stretches(
   var stretches = take sweep.stretches
   rests = take sweep.rest
   for id: MethodId, _ in source.methods {
-    invariant are_won(stretches, reaches)
+    invariant are_won(stretches, reaches) and stretches.size <= source.methods.size + Int(id)
     invariant every method, rest in rests.items {
       every position in 0..Int(if method < Int(id) { rest.end } else { rest.start }) {
         if wins_at(reaches, method, position) { covers(stretches, method, position) }
@@ -292,6 +292,7 @@ inline fn Sweep.pass(
   proved require @has_stacks(reaches, done) and @has_cuts(reaches, done)
   claim never panics
   claim @has_stacks(reaches, done.with_item_at(Int(method), true))
+  claim @stretches.size <= old @stretches.size + 1
   claim @has_cuts(reaches, done.with_item_at(Int(method), true))
 
   var top = @innermost[Int(message)]
@@ -317,48 +318,32 @@ inline fn Sweep.pass(
   @innermost[Int(message)] = method
 }
 
-// Lists a method at nodes whose leaves make up exactly this stretch, and at most two on each level.
-fn add_covering_nodes(
-  edit entries: List<Entry<MethodId>>,
-  method: MethodId,
-  stretch: Stretch,
+// Lists each method at nodes whose leaves make up exactly its stretch, at most two on each level.
+fn add_stretches(
+  edit grouping: Grouping<MethodId>,
+  stretches: [(MethodId, Stretch)],
   leaf_count: Size,
 ) {
-  proved require 0 < leaf_count <= image.max_things and stretch.end <= leaf_count
-  proved require every entry in entries { entry.row < 2 * leaf_count }
+  proved require are_on_line(stretches, leaf_count) and grouping.given == 0
+  proved require grouping.entries == all_entries(stretches, stretches.size, leaf_count)
   claim never panics
-  claim every entry in entries { entry.row < 2 * leaf_count }
-  claim every id: MethodId {
-    every position in 0..leaf_count {
-      is_listed(entries, id, leaf_count + position)
-        == (is_listed(old entries, id, leaf_count + position)
-          or (id == method and stretch.holds(position)))
-    }
-  }
+  claim grouping.given == grouping.entries.size and grouping.ends.size == old grouping.ends.size
 
-  var low = leaf_count + stretch.start, high = leaf_count + stretch.end
-  while low < high {
-    invariant 1 <= low and high <= 2 * leaf_count
-    invariant every entry in entries { entry.row < 2 * leaf_count }
-    invariant every id: MethodId {
-      every leaf in leaf_count..2 * leaf_count {
-        (is_listed(entries, id, leaf) or (id == method and any_above(low, high, leaf)))
-          == (is_listed(old entries, id, leaf)
-            or (id == method and stretch.holds(leaf - leaf_count)))
-      }
-    }
+  for at, (method, stretch) in stretches {
+    invariant grouping.given == all_entries(stretches, at, leaf_count).size
+    invariant grouping.ends.size == old grouping.ends.size
 
-    prove every leaf in leaf_count..2 * leaf_count {
-      any_above(low, high, leaf)
-        == ((low % 2 == 1 and is_above(low, leaf))
-          or (high % 2 == 1 and is_above(high - 1, leaf))
-          or any_above((low + 1) / 2, high / 2, leaf))
-    } by {
-      run_moves_up(low, high, leaf)
-    }
+    proof entries_only_grow(stretches, at + 1, stretches.size, leaf_count)
+    spec end = all_entries(stretches, at + 1, leaf_count).size
+    var low = leaf_count + stretch.start, high = leaf_count + stretch.end
+    while low < high {
+      invariant 0 <= low and 0 <= high <= 2 * leaf_count and grouping.given <= end
+      invariant grouping.entries[grouping.given..end] == covering(method, low, high)
+      invariant grouping.ends.size == old grouping.ends.size
 
-    if low % 2 == 1 { entries.push(Entry { row: u32(low), item: method }) }
-    if high % 2 == 1 { entries.push(Entry { row: u32(high - 1), item: method }) }
-    (low, high) = ((low + 1) / 2, high / 2)
+      if low % 2 == 1 { grouping.add(Entry { row: u32(low), item: method }) }
+      if high % 2 == 1 { grouping.add(Entry { row: u32(high - 1), item: method }) }
+      (low, high) = ((low + 1) / 2, high / 2)
+    }
   }
 }

@@ -4,7 +4,7 @@
 // They may turn up in either order, so whichever comes second finds the method waiting.
 import ./dispatch { Dispatch }
 import ./image { ClassId, Image, Link, MessageId, MethodId, ObjectId }
-import ./rows { Entry, Rows }
+import ./rows { Entry, Grouping, Rows }
 import ./rules { is_complete, is_reason, receives }
 
 part proofs/mark
@@ -154,12 +154,29 @@ fn implementors_in(source: Image) -> Rows<MethodId> {
     }
   }
 
-  entries = List.filled_by(source.methods.size, index => Entry {
-    row: u32(source.methods[index].message),
-    item: MethodId(index),
-  })
+  spec entries = range_list(0, source.methods.size).map(index => implementor(source, index))
+  var grouping = Grouping<MethodId>(source.messages.size, proof_only(entries))
+  for pass in 0..2 {
+    invariant grouping.is_placing == (pass == 2) and grouping.ends.size == source.messages.size
+    invariant grouping.given == if pass == 0 { 0 } else { entries.size }
 
-  rows.grouped(source.messages.size, entries)
+    if pass == 1 { grouping.start_placing(MethodId(0)) }
+    for id: MethodId, method in source.methods {
+      invariant grouping.given == Int(id) and grouping.ends.size == source.messages.size
+
+      grouping.add(Entry { row: u32(method.message), item: id })
+    }
+  }
+
+  grouping.finish()
+}
+
+spec fn implementor(source: Image, index: Int) -> Entry<MethodId> {
+  if not 0 <= index < min(source.methods.size, image.max_things) {
+    return Entry { row: 0, item: MethodId(0) }
+  }
+
+  Entry { row: u32(source.methods[index].message), item: MethodId(index) }
 }
 
 // The first cause that's found is the one that's kept.

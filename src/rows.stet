@@ -1,6 +1,8 @@
 // A list of lists in two allocations. An image has millions of short lists, such as the links of
 // each method, and a List for each would cost more than the items do.
 
+part proofs/rows
+
 pub type Rows<T> {
   pub readonly items: List<T> = [],
   pub readonly ends: List<Size> = [],  // where each finished row ends in `items`
@@ -73,147 +75,125 @@ pub fn Rows.row(self, index: Int) -> [T] {
 // An item, and the row that it belongs in.
 pub data Entry<T> { row: u32, item: T }
 
-// The items that the first `count` entries put in a row.
-spec fn items_in<T: Plain>(entries: [Entry<T>], count: Int, row: Int) -> [T] {
-  require 0 <= count <= entries.size
-  claim every i in 0..count {
-    if entries[i].row == row { result.has(entries[i].item) }
+// Sorts items into rows by counting, and keeps their order within a row. It's given the entries
+// twice, first to count them and then to place them, so that nobody has to store them.
+pub type Grouping<T: Plain> {
+  pub readonly entries: ProofOnly<List<Entry<T>>>,
+  pub readonly given: ProofOnly<Size> = proof_only(0),  // how many of them, in this pass
+  pub readonly is_placing: Bool = false,
+  // Each row begins empty at its start, and grows to its end as the items are placed.
+  pub readonly ends: List<Size>,
+  items: List<T> = [],
+}
+  claim @given <= @entries.size <= max_entries
+  claim every entry in @entries { entry.row < @ends.size }
+  claim every row, end in @ends {
+    end
+      == items_in(@entries, @given, row).size
+        + if @is_placing { start_of(@entries, @entries.size, row) } else { 0 }
+  }
+  claim if @is_placing {
+    @items.size == @entries.size and every row in 0..@ends.size {
+      every k, item in items_in(@entries, @given, row) {
+        @items.get(start_of(@entries, @entries.size, row) + k) == item
+      }
+    }
   }
 
-  claim every item in result {
-    any i in 0..count { entries[i].row == row and entries[i].item == item }
-  }
+// The most that a List can hold.
+pub const max_entries = 1 << 48
 
-  claim result.size <= count
-  decreases count
+pub fn Grouping.new<T: Plain>(row_count: Size, entries: ProofOnly<List<Entry<T>>>) -> Grouping<T> {
+  proved require entries.size <= max_entries and every entry in entries { entry.row < row_count }
+  claim identical(result.entries, entries) and result.ends.size == row_count
+  claim result.given == 0 and not result.is_placing
 
-  if count == 0 { return [] }
-  before = items_in(entries, count - 1, row)
-  if entries[count - 1].row == row { before + [entries[count - 1].item] } else { before }
+  Grouping { entries, ends: List.filled(row_count, 0) }
 }
 
-// How many of the first `count` entries belong in earlier rows.
-spec fn start_of<T: Plain>(entries: [Entry<T>], count: Int, row: Int) -> Int {
-  require 0 <= count <= entries.size
-  claim 0 <= result <= count
-  claim if row <= 0 { result == 0 }
-  claim if every entry in entries { entry.row < row } { result == count }
-  decreases count
-
-  if count == 0 { return 0 }
-  start_of(entries, count - 1, row) + Int(entries[count - 1].row < row)
-}
-
-proof fn rows_are_apart<T: Plain>(entries: [Entry<T>], count: Int, row: Int, later: Int) {
-  require 0 <= count <= entries.size, row < later
-
-  spec end = start_of(entries, count, row) + items_in(entries, count, row).size
-  claim end <= start_of(entries, count, later)
-  claim if later == row + 1 { end == start_of(entries, count, later) }
-
-  decreases count
-
-  if count > 0 { rows_are_apart(entries, count - 1, row, later) }
-}
-
-proof fn row_only_grows<T: Plain>(entries: [Entry<T>], count: Int, more: Int, row: Int) {
-  require 0 <= count <= more <= entries.size
-  claim items_in(entries, count, row).size <= items_in(entries, more, row).size
-  decreases more
-
-  if count < more { row_only_grows(entries, count, more - 1, row) }
-}
-
-// Sorts items into rows by counting, and keeps their order within a row.
-pub fn grouped<T: Plain>(row_count: Size, entries: [Entry<T>]) -> Rows<T> {
-  proved require every entry in entries { entry.row < row_count }
+pub inline fn Grouping.add<T: Plain>(edit self, entry: Entry<T>) {
+  proved require @given < @entries.size and identical(@entries[@given], entry)
   claim never panics
-  claim result.row_count() == row_count
+  claim @given == old @given + 1 and @ends.size == old @ends.size
+
+  if @is_placing {
+    spec (all, place) = (@entries.size, @ends[entry.row])
+
+    // The item's place is inside its own row, and so in no other.
+    prove place < start_of(@entries, all, entry.row + 1) by {
+      row_only_grows(@entries, @given + 1, all, entry.row)
+      rows_are_apart(@entries, all, entry.row, entry.row + 1)
+    }
+
+    prove every row in 0..entry.row { @ends[row] <= place } by {
+      row_only_grows(@entries, @given, all, row)
+      rows_are_apart(@entries, all, row, entry.row)
+    }
+
+    prove every row in entry.row + 1..@ends.size { place < start_of(@entries, all, row) } by {
+      row_only_grows(@entries, @given + 1, all, entry.row)
+      rows_are_apart(@entries, all, entry.row, row)
+    }
+
+    @items[@ends[entry.row]] = entry.item
+  }
+
+  @ends[entry.row] += 1
+  @given = proof_only(@given + 1)
+}
+
+// Ends the first pass. `blank` only fills the space until the items are placed.
+pub fn Grouping.start_placing<T: Plain>(edit self, blank: T) {
+  proved require not @is_placing and @given == @entries.size
+  claim never panics
+  claim @is_placing and @given == 0 and @ends.size == old @ends.size
+
+  var total: Size = 0
+  for row in 0..@ends.size {
+    invariant total == start_of(@entries, @given, row)
+    invariant every done in 0..row { @ends[done] == start_of(@entries, @given, done) }
+    invariant every left in row..@ends.size { @ends[left] == items_in(@entries, @given, left).size }
+
+    proof rows_are_apart(@entries, @given, row, row + 1)
+    total += replace(edit @ends[row], total)
+  }
+
+  @items = List.filled(total, blank)
+  @is_placing = true
+  @given = proof_only(0)
+}
+
+pub fn Grouping.finish<T: Plain>(take self) -> Rows<T> {
+  spec entries = old @entries
+  proved require @is_placing and @given == entries.size
+  claim never panics
+  claim result.row_count() == old @ends.size
   claim every entry in entries { result.at(entry.row).has(entry.item) }
-  claim every row in 0..row_count {
+  claim every row in 0..result.row_count() {
     every item in result.at(row) {
       any entry in entries { entry.row == row and entry.item == item }
     }
   }
 
-  spec all = entries.size
-  var ends = row_starts(row_count, entries), items = entries.map(entry => entry.item)
-  for at, entry in entries {
-    invariant every row, end in ends {
-      end == start_of(entries, all, row) + items_in(entries, at, row).size
-    }
-
-    invariant every row in 0..row_count {
-      every k, item in items_in(entries, at, row) {
-        items.get(start_of(entries, all, row) + k) == item
-      }
-    }
-
-    spec place = ends[entry.row]
-    prove place < start_of(entries, all, entry.row + 1) by {
-      row_only_grows(entries, at + 1, all, entry.row)
-      rows_are_apart(entries, all, entry.row, entry.row + 1)
-    }
-
-    prove every row in 0..entry.row { ends[row] <= place } by {
-      row_only_grows(entries, at, all, row)
-      rows_are_apart(entries, all, row, entry.row)
-    }
-
-    prove every row in entry.row + 1..row_count { place < start_of(entries, all, row) } by {
-      row_only_grows(entries, at + 1, all, entry.row)
-      rows_are_apart(entries, all, entry.row, row)
-    }
-
-    items[ends[entry.row]] = entry.item
-    ends[entry.row] += 1
+  prove every row, end in @ends { end == start_of(entries, entries.size, row + 1) } by {
+    rows_are_apart(entries, entries.size, row, row + 1)
   }
 
-  prove every row, end in ends { end == start_of(entries, all, row + 1) } by {
-    rows_are_apart(entries, all, row, row + 1)
-  }
-
-  prove every row, end in ends {
-    every earlier in 0..row { ends[earlier] <= end }
+  prove every row, end in @ends {
+    every earlier in 0..row { @ends[earlier] <= end }
   } by {
-    rows_are_apart(entries, all, earlier, row)
+    rows_are_apart(entries, entries.size, earlier, row)
   }
 
+  Grouping { items, ends, .. } = take self
   rows = Rows { items, ends }
-  prove every row in 0..row_count { rows.at(row) == items_in(entries, all, row) } by {
+  prove every row in 0..rows.row_count() {
+    rows.at(row) == items_in(entries, entries.size, row)
+  } by {
     unfold rows.at(row)
   }
 
   rows
-}
-
-// Returns where each row will start.
-fn row_starts<T: Plain>(row_count: Size, entries: [Entry<T>]) -> List<Size> {
-  proved require every entry in entries { entry.row < row_count }
-  claim never panics
-  claim result.size == row_count
-  claim every row, start in result { start == start_of(entries, entries.size, row) }
-
-  var sizes = List<Size>.filled(row_count, 0)
-  for at, entry in entries {
-    invariant every row, size in sizes { size == items_in(entries, at, row).size }
-
-    sizes[entry.row] += 1
-  }
-
-  var total: Size = 0
-  for row in 0..row_count {
-    invariant total == start_of(entries, entries.size, row)
-    invariant every done in 0..row { sizes[done] == start_of(entries, entries.size, done) }
-    invariant every left in row..row_count {
-      sizes[left] == items_in(entries, entries.size, left).size
-    }
-
-    proof rows_are_apart(entries, entries.size, row, row + 1)
-    total += replace(edit sizes[row], total)
-  }
-
-  sizes
 }
 
 test "rows read back as they were built" (lists: List<List<u8>>) {
@@ -232,7 +212,13 @@ test "rows read back as they were built" (lists: List<List<u8>>) {
 }
 
 test "grouping keeps each row's items in order" (items: List<u8>) {
-  rows = grouped(4, items.map(item => Entry { row: item % 4, item }))
+  entries = items.map(item => Entry { row: item % 4, item })
+  var grouping = Grouping<u8>(4, proof_only(entries))
+  for entry in entries { grouping.add(entry) }
+  grouping.start_placing(0)
+  for entry in entries { grouping.add(entry) }
+
+  rows = grouping.finish()
   for row in 0..4 {
     expect rows.row(row) == items.filter(item => item % 4 == row)
   }

@@ -33,6 +33,104 @@ spec fn is_listed(entries: [Entry<MethodId>], method: MethodId, leaf: Int) -> Bo
   any entry in entries { entry.item == method and is_above(entry.row, leaf) }
 }
 
+// The entries that list a method for the nodes from `low` up to, but not including, `high`.
+spec fn covering(method: MethodId, low: Int, high: Int) -> [Entry<MethodId>] {
+  require 0 <= low and 0 <= high <= 2 * image.max_things
+  claim every entry in result { entry.item == method and entry.row < high }
+  decreases high
+
+  if low >= high { return [] }
+  (if low % 2 == 1 { [Entry { row: u32(low), item: method }] } else { [] })
+    + (if high % 2 == 1 { [Entry { row: u32(high - 1), item: method }] } else { [] })
+    + covering(method, (low + 1) / 2, high / 2)
+}
+
+proof fn covering_is_exact(method: MethodId, low: Int, high: Int, leaf: Int) {
+  require 1 <= low and 0 <= high <= 2 * image.max_things and high <= 2 * leaf
+  claim is_listed(covering(method, low, high), method, leaf) == any_above(low, high, leaf)
+  decreases high
+
+  if low < high {
+    run_moves_up(low, high, leaf)
+    covering_is_exact(method, (low + 1) / 2, high / 2, leaf)
+  }
+}
+
+proof fn covering_is_short(method: MethodId, low: Int, high: Int, levels: Int) {
+  require 0 <= low
+    and 0 <= high <= 2 * image.max_things
+    and 0 <= levels <= 33
+    and high < 1 << levels
+  claim covering(method, low, high).size <= 2 * levels
+  decreases levels
+
+  if low < high {
+    covering_is_short(method, (low + 1) / 2, high / 2, levels - 1)
+  }
+}
+
+spec fn are_on_line(stretches: [(MethodId, Stretch)], leaf_count: Int) -> Bool {
+  0 <= leaf_count <= image.max_things
+    and every (_, stretch) in stretches { stretch.end <= leaf_count }
+}
+
+// The entries for the first `count` stretches.
+spec fn all_entries(
+  stretches: [(MethodId, Stretch)],
+  count: Int,
+  leaf_count: Int,
+) -> [Entry<MethodId>] {
+  require are_on_line(stretches, leaf_count), 0 <= count <= stretches.size
+  claim every entry in result { entry.row < 2 * leaf_count }
+  decreases count
+
+  if count == 0 { return [] }
+  (method, stretch) = stretches[count - 1]
+  all_entries(stretches, count - 1, leaf_count)
+    + covering(method, leaf_count + stretch.start, leaf_count + stretch.end)
+}
+
+proof fn entries_only_grow(
+  stretches: [(MethodId, Stretch)],
+  count: Int,
+  more: Int,
+  leaf_count: Int,
+) {
+  require are_on_line(stretches, leaf_count), 0 <= count <= more <= stretches.size
+  claim all_entries(stretches, count, leaf_count)
+    .is_prefix_of(all_entries(stretches, more, leaf_count))
+  decreases more
+
+  if count < more { entries_only_grow(stretches, count, more - 1, leaf_count) }
+}
+
+proof fn entries_cover(stretches: [(MethodId, Stretch)], count: Int, leaf_count: Int) {
+  require are_on_line(stretches, leaf_count), 0 <= count <= stretches.size
+
+  spec entries = all_entries(stretches, count, leaf_count)
+  claim entries.size <= 66 * count
+  claim every id: MethodId {
+    every position in 0..leaf_count {
+      is_listed(entries, id, leaf_count + position) == covers(stretches[..count], Int(id), position)
+    }
+  }
+
+  decreases count
+
+  if count > 0 {
+    entries_cover(stretches, count - 1, leaf_count)
+    (method, stretch) = stretches[count - 1]
+    (low, high) = (leaf_count + stretch.start, leaf_count + stretch.end)
+    covering_is_short(method, low, high, 33)
+    prove every position in 0..leaf_count {
+      is_listed(covering(method, low, high), method, leaf_count + position)
+        == stretch.holds(position)
+    } by {
+      covering_is_exact(method, low, high, leaf_count + position)
+    }
+  }
+}
+
 // If each node that's handed out has a parent that is, then so is the whole path above it.
 proof fn path_is_handed_out(is_handed_out: [Bool], below: Int) {
   require 0 <= below < is_handed_out.size, below == 0 or is_handed_out[below]
