@@ -156,10 +156,6 @@ fn Plan.links(self, source: Image) -> Rows<Link> {
   var kept = Rows<Link>()
   for done, index in @methods.old_numbers {
     invariant kept.row_count() == done and kept.open_row().size == 0
-    invariant every link in kept.items { @counts().has_link(link) }
-    invariant every now in 0..done {
-      are_same_links(self, kept.at(now), source.links.at(@methods.old_numbers[now]))
-    }
 
     prove rules.has_targets(source, :method(MethodId(index)), thing => @keeps(thing))
     spec finished = kept
@@ -167,7 +163,6 @@ fn Plan.links(self, source: Image) -> Rows<Link> {
     for at, link in row {
       invariant kept.row_count() == done
         and every now in 0..done { kept.at(now) == finished.at(now) }
-      invariant every other in kept.items { @counts().has_link(other) }
       invariant are_same_links(self, kept.open_row(), row[..at])
 
       kept.push(@link(link))
@@ -190,10 +185,6 @@ fn Plan.slots(self, source: Image) -> Rows<Slot> {
   var kept = Rows<Slot>()
   for done, index in @objects.old_numbers {
     invariant kept.row_count() == done and kept.open_row().size == 0
-    invariant every slot in kept.items { @counts().has_slot(slot) }
-    invariant every now in 0..done {
-      are_same_slots(self, kept.at(now), source.slots.at(@objects.old_numbers[now]))
-    }
 
     prove rules.has_targets(source, :object(ObjectId(index)), thing => @keeps(thing))
     spec finished = kept
@@ -201,7 +192,6 @@ fn Plan.slots(self, source: Image) -> Rows<Slot> {
     for at, slot in row {
       invariant kept.row_count() == done
         and every now in 0..done { kept.at(now) == finished.at(now) }
-      invariant every other in kept.items { @counts().has_slot(other) }
       invariant are_same_slots(self, kept.open_row(), row[..at])
 
       kept.push(@slot(slot))
@@ -220,7 +210,6 @@ fn kept_bytes(kept: Numbering, source: Rows<u8>) -> Rows<u8> {
   var small = Rows<u8>()
   for done, index in kept.old_numbers {
     invariant small.row_count() == done and small.open_row().size == 0
-    invariant every now in 0..done { small.at(now) == source.at(kept.old_numbers[now]) }
 
     small.extend(source.row(index))
     small.end_row()

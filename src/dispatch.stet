@@ -86,13 +86,8 @@ pub fn Dispatch.new_answers(edit self, source: ProofOnly<Image>, class: ClassId)
   while node > 0 and not @is_handed_out[node] {
     invariant 0 <= node <= leaf and (node == 0 or is_above(node, leaf))
     invariant node == leaf or @is_handed_out[leaf]
-    invariant every method in found { receives(source, Int(class), Int(method)) }
-    invariant every other, is_out in @is_handed_out {
-      if is_out {
-        every method in @nodes.at(other) { @returned.has(method) or found.has(method) }
-      }
-    }
 
+    // Only the node that was just handed out may still be waiting for its parent.
     invariant every other in 2..@is_handed_out.size {
       if @is_handed_out[other] { @is_handed_out[other / 2] or other / 2 == node }
     }
@@ -123,10 +118,6 @@ fn family_sizes(source: Image) -> SideTable<ClassId, u32> {
     if class.parent is some(parent) { sizes[parent] += sizes.items[index] }
   }
 
-  prove every class, size in sizes.items { size == 1 + span(source.classes, class, class + 1) } by {
-    span_starts_after(source, class, 0)
-  }
-
   sizes
 }
 
@@ -140,7 +131,7 @@ fn lay_out(source: Image) -> SideTable<ClassId, Stretch> {
 
   // A family's end begins just after its own class, and moves along as each subclass is placed.
   var families = SideTable<ClassId, Stretch>(), line_end = u32(0)
-  spec var ends = List<Int>()
+  spec var ends = List<Int>()  // where each family will end
   for id: ClassId, class in source.classes {
     invariant families.items.size == ends.size == Int(id)
     invariant line_end + span(source.classes, -1, Int(id)) == source.classes.size
@@ -159,7 +150,6 @@ fn lay_out(source: Image) -> SideTable<ClassId, Stretch> {
     spec ends = ends + [start + sizes[id]]
   }
 
-  prove ends == families.items.map(family => Int(family.end))
   families
 }
 
@@ -298,6 +288,8 @@ inline fn Sweep.pass(
   var top = @innermost[Int(message)]
   while top is some(open) and @rest[open].end <= family.start {
     invariant if top is some(id) { is_done(reaches, done, id, Int(message)) }
+
+    // No method that this one overrides is popped, so the walk stops at the innermost of them.
     invariant every outer in reaches {
       if overrides(reaches[Int(method)], outer) {
         top is some(id) and outer.family.start <= reaches[Int(id)].family.start
@@ -331,15 +323,12 @@ fn add_stretches(
 
   for at, (method, stretch) in stretches {
     invariant grouping.given == all_entries(stretches, at, leaf_count).size
-    invariant grouping.ends.size == old grouping.ends.size
 
     proof entries_only_grow(stretches, at + 1, stretches.size, leaf_count)
     spec end = all_entries(stretches, at + 1, leaf_count).size
     var low = leaf_count + stretch.start, high = leaf_count + stretch.end
     while low < high {
-      invariant 0 <= low and 0 <= high <= 2 * leaf_count and grouping.given <= end
       invariant grouping.entries[grouping.given..end] == covering(method, low, high)
-      invariant grouping.ends.size == old grouping.ends.size
 
       if low % 2 == 1 { grouping.add(Entry { row: u32(low), item: method }) }
       if high % 2 == 1 { grouping.add(Entry { row: u32(high - 1), item: method }) }

@@ -127,14 +127,6 @@ pub fn Image.add_ancestors(self, edit chosen: [Bool]) {
   }
 
   for index, class in reverse @classes {
-    invariant every other, was_chosen in old chosen {
-      if was_chosen { chosen[other] } else if chosen[other] { @has_chosen_subclass(chosen, other) }
-    }
-
-    invariant every other in index..@classes.size {
-      if chosen[other] and @classes[other].parent is some(parent) { chosen[Int(parent)] }
-    }
-
     if chosen[index] and class.parent is some(parent) { chosen[Int(parent)] = true }
   }
 }

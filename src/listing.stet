@@ -149,11 +149,7 @@ fn Reader.declare(edit self, keyword: [u8], words: [[u8]]) {
   }
 
   if keyword == "messages".bytes {
-    for index, word in words {
-      invariant @name_count() <= (old self).name_count() + index
-
-      _ = @message(word)
-    }
+    for word in words { _ = @message(word) }
   } else if keyword == "class".bytes {
     @declare_class(words)
   } else if keyword == "method".bytes {

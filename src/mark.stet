@@ -123,8 +123,6 @@ pub fn mark(source: Image) -> Marks {
   marks.follow_links(:controller, source.roots)
   var done = 0
   while done < marks.steps.size {
-    invariant done >= 0 and identical(marks.source, source) and dispatch.is_for(source)
-    invariant every link in source.roots { marks.has(rules.target_of(link)) }
     invariant every method in dispatch.returned { marks.has_receiver(Int(method)) }
     invariant marks.has_followed(done)
     decreases source.thing_count() - done
@@ -162,8 +160,6 @@ fn implementors_in(source: Image) -> Rows<MethodId> {
 
     if pass == 1 { grouping.start_placing(MethodId(0)) }
     for id: MethodId, method in source.methods {
-      invariant grouping.given == Int(id) and grouping.ends.size == source.messages.size
-
       grouping.add(Entry { row: u32(method.message), item: id })
     }
   }
@@ -209,12 +205,7 @@ fn Marks.follow_message(edit self, implementors: [MethodId]) {
     if @has_receiver(Int(id)) { @has(:method(id)) }
   }
 
-  for at, method in implementors {
-    invariant @extends(old self)
-    invariant every id in implementors[..at] {
-      if @has_receiver(Int(id)) { @has(:method(id)) }
-    }
-
+  for method in implementors {
     if @receivers[method] is some(class) { @reach(:method(method), :received_by(class)) }
   }
 }
@@ -266,9 +257,8 @@ fn Marks.follow_object(edit self, source: Image, holder: ObjectId) {
 
   @reach(:class(source.objects[holder].class), :class_of(holder))
   slots = source.slots.row(Int(holder))
-  for at, slot in slots {
+  for slot in slots {
     invariant @extends(old self) and @has(:class(source.objects[holder].class))
-    invariant every done in slots[..at] { rules.has_target(done, thing => @has(thing)) }
 
     match slot {
       :object(object) => @reach(:object(object), :held_by(holder))

@@ -171,7 +171,6 @@ fn read_image(edit input: Cursor) -> Image {
 
   var found = Image {}, names = Set<Text>()
   for index in 0..totals.messages {
-    invariant found.messages.size == index and 2 * index + input.remaining() <= image.max_file_size
     invariant found.has_unique_names() and every name in found.messages { names.has(name) }
 
     found.messages.push(read_new_name(edit input, edit names))
@@ -188,11 +187,7 @@ fn read_image(edit input: Cursor) -> Image {
     found.data.end_row()
   }
 
-  for _ in 0..input.varint_size() {
-    invariant every link in found.roots { totals.counts().has_link(link) }
-
-    found.roots.push(read_link(edit input, totals))
-  }
+  for _ in 0..input.varint_size() { found.roots.push(read_link(edit input, totals)) }
 
   if found.methods.size != totals.methods or not input.is_at_end() {
     fail Damaged { offset: input.position(), problem: :wrong_total }

@@ -130,11 +130,6 @@ pub inline fn Grouping.add<T: Plain>(edit self, entry: Entry<T>) {
       rows_are_apart(@entries, all, row, entry.row)
     }
 
-    prove every row in entry.row + 1..@ends.size { place < start_of(@entries, all, row) } by {
-      row_only_grows(@entries, @given + 1, all, entry.row)
-      rows_are_apart(@entries, all, entry.row, row)
-    }
-
     @items[@ends[entry.row]] = entry.item
   }
 
@@ -151,7 +146,6 @@ pub fn Grouping.start_placing<T: Plain>(edit self, blank: T) {
   var total: Size = 0
   for row in 0..@ends.size {
     invariant total == start_of(@entries, @given, row)
-    invariant every done in 0..row { @ends[done] == start_of(@entries, @given, done) }
     invariant every left in row..@ends.size { @ends[left] == items_in(@entries, @given, left).size }
 
     proof rows_are_apart(@entries, @given, row, row + 1)
@@ -179,19 +173,8 @@ pub fn Grouping.finish<T: Plain>(take self) -> Rows<T> {
     rows_are_apart(entries, entries.size, row, row + 1)
   }
 
-  prove every row, end in @ends {
-    every earlier in 0..row { @ends[earlier] <= end }
-  } by {
-    rows_are_apart(entries, entries.size, earlier, row)
-  }
-
   Grouping { items, ends, .. } = take self
   rows = Rows { items, ends }
-  prove every row in 0..rows.row_count() {
-    rows.at(row) == items_in(entries, entries.size, row)
-  } by {
-    unfold rows.at(row)
-  }
 
   rows
 }

@@ -81,40 +81,6 @@ pub proof fn no_answer_appears(
   }
 }
 
-// If the method that answered is kept, then no other answers in its place.
-proof fn no_other_answers(
-  plan: Plan,
-  source: Image,
-  small: Image,
-  class: Size,
-  message: Size,
-  method: Size,
-) {
-  require is_renumbered(plan, source, small)
-  require class < small.classes.size, message < small.messages.size, method < small.methods.size
-
-  spec old_class = plan.classes.old_numbers[class]
-  spec old_message = plan.messages.old_numbers[message]
-
-  require keeps_answer(plan, source, old_class, old_message)
-  require answers(small, class, message, method)
-
-  claim answers(source, old_class, old_message, plan.methods.old_numbers[method])
-
-  decreases class
-
-  if Int(small.methods[method].owner) != class and small.classes[class].parent is some(parent) {
-    prove every own in 0..source.methods.size {
-      not defines(source, old_class, old_message, own)
-    } by {
-      prove answers(source, old_class, old_message, own)
-      prove plan.methods.new_numbers[own] is some(now) and defines(small, class, message, now)
-    }
-
-    no_other_answers(plan, source, small, Int(parent), message, method)
-  }
-}
-
 pub spec fn keeps_answer(plan: Plan, source: Image, class: Int, message: Int) -> Bool {
   every method in 0..source.methods.size {
     if answers(source, class, message, method) { plan.methods.keeps(method) }
@@ -147,16 +113,4 @@ pub proof fn kept_answers_are_the_same(
   require is_renumbered(plan, source, small), keeps_answer(plan, source, class, message)
   require plan.classes.keeps(class), plan.messages.keeps(message)
   claim answers_as_before(plan, source, small, class, message)
-
-  new_class = plan.classes.new_numbers[class] else 0
-  new_message = plan.messages.new_numbers[message] else 0
-  prove every now, before in plan.methods.old_numbers {
-    answers(small, new_class, new_message, now) == answers(source, class, message, before)
-  } by {
-    if answers(source, class, message, before) {
-      kept_method_still_answers(plan, source, small, new_class, new_message, now)
-    } else {
-      no_other_answers(plan, source, small, new_class, new_message, now)
-    }
-  }
 }

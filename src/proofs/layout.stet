@@ -78,16 +78,5 @@ proof fn spans_add_up(source: Image, from: Int) {
   if from < source.classes.size {
     spans_add_up(source, from + 1)
     total_span_step(source.classes, from, from)
-  } else {
-    prove every limit in -1..from + 1 { total_span(source.classes, limit, from) == 0 }
   }
-}
-
-// No subclass has a number as low as its parent's.
-proof fn span_starts_after(source: Image, parent: Int, from: Int) {
-  require source.has_parents_first(), 0 <= from <= parent + 1
-  claim span(source.classes, parent, from) == span(source.classes, parent, parent + 1)
-  decreases parent + 1 - from
-
-  if from <= parent { span_starts_after(source, parent, from + 1) }
 }

@@ -68,11 +68,5 @@ proof fn words_fit(text: [u8]) {
 
   decreases text.size
 
-  if text.find('\n') is some(at) {
-    parts_join(text[..at], '\n', text[at + 1..])
-    prove text == text[..at] + ['\n'] + text[at + 1..]
-    words_fit(text[at + 1..])
-  } else {
-    parts_one(text, '\n')
-  }
+  if text.find('\n') is some(at) { words_fit(text[at + 1..]) } else { parts_one(text, '\n') }
 }

@@ -50,14 +50,6 @@ proof fn innermost_answers(
 
   if source.classes[class].parent is some(parent) {
     innermost_answers(source, families, reaches, Int(parent), method)
-    prove every other, family in families {
-      other == class
-        or family.holds(families[class].start) == family.holds(families[Int(parent)].start)
-    }
-  } else {
-    prove every other, family in families {
-      other == class or not family.holds(families[class].start)
-    }
   }
 }
 
