@@ -44,6 +44,19 @@ for command in pack strip; do
   done
 done
 
+# A stream can't be replaced whole, so it gets none of the image. /dev/null can't hold half of one.
+for command in pack strip; do
+  for stream in /dev/stdout /dev/stderr /dev/fd/3; do
+    echo earlier > third
+    expect_exit 3 "$PROGRAM" "$command" in.txt -o "$stream" 3>> third
+    expect_text err "winnow: $stream: "
+    [ "$(cat out third)" = earlier ] && [ "$(wc -l < err)" -eq 1 ] || exit 1
+  done
+done
+
+expect_exit 0 "$PROGRAM" strip in.txt -o /dev/null
+expect_text out 'methods   2 -> 1'
+
 head -c 20 full.img > short.img
 expect_exit 1 "$PROGRAM" show short.img
 expect_text err 'damaged or cut short'
