@@ -25,4 +25,5 @@
 - A packed image has no object labels, so its objects are shown by number, as in `@3`.
 - The report's `bytes` line compares packed sizes, even if the input was a listing.
 - `-o` replaces an existing file, unless that's the input. The image is saved before the report is printed.
+- `-o` refuses a pipe, a stream such as /dev/stdout, or any device but /dev/null, since it could be left with half an image.
 - An input has to be smaller than 4 GiB, since things are numbered in 32 bits.

@@ -59,14 +59,15 @@ fn bad_image(file: cli.File, reason: Str) -> Failure {
 
 // Even packing loses labels and comments, so no command may replace the file that it read.
 fn save(original: cli.File, out: cli.File, contents: [u8]) {
-  claim before io.save(target, _) { io.is_same_file(original.path(), target) returned false }
+  claim before io.save_with(target, _) { io.is_same_file(original.path(), target) returned false }
 
   {
     if io.is_same_file(original.path(), out.path()) {
       fail Failure { trouble: :bad_request, message: "{out.text()} would overwrite the original" }
     }
 
-    io.save(out.path(), contents)
+    // Unlike `io.save`, this refuses a stream or a device, which it couldn't replace whole.
+    io.save_with(out.path(), add => add(contents))
   } catch io.Error(e) {
     fail Failure { trouble: :lost_output, message: e.unquoted() }
   }
@@ -82,7 +83,7 @@ fn print_text(text: Str) { print(add => add(text)) }
 
 fn save_stripped(file: cli.File, options: Strip) {
   // What's saved is the result of stripping what was read.
-  claim before io.save(_, saved) {
+  claim before save(_, _, saved) {
     any load returned loaded {
       any strip.strip(source) returned stripped {
         identical(source, loaded.image) and any packed.encode(encoded) returned bytes {
@@ -123,8 +124,9 @@ fn run(command: Command) {
 
 fn main() -> u8 {
   // Rule 7: the only write is a whole-file save, and never to a file that was read.
-  claim never uses files except [files.read, io.save]
-  claim before io.save(target, _) {
+  claim never uses files except [files.read, io.save_with]
+  claim never uses io.save_with except [save]
+  claim before io.save_with(target, _) {
     io.read returned _
       and every io.read(original, _) returned _ { io.is_same_file(original, target) returned false }
   }

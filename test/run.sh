@@ -49,7 +49,7 @@ for command in pack strip; do
   for stream in /dev/stdout /dev/stderr /dev/fd/3; do
     echo earlier > third
     expect_exit 3 "$PROGRAM" "$command" in.txt -o "$stream" 3>> third
-    expect_text err "winnow: $stream: "
+    expect_text err "winnow: $stream (it's a pipe or a device)"
     [ "$(cat out third)" = earlier ] && [ "$(wc -l < err)" -eq 1 ] || exit 1
   done
 done
