@@ -1,8 +1,10 @@
 // These tests run the real main on a simulated machine.
+import io
 import server/scenarios {
-  CommandResult, check_all_or_nothing, check_concurrent, read_file_bytes, run_command,
+  CommandResult, check_all_or_nothing, check_concurrent, main_host, read_file_bytes, run_command,
   start_command, write_file,
 }
+import sim
 import ./model
 
 const table_listing: [u8] = embed "../examples/table.txt"
@@ -114,6 +116,21 @@ test "the original is never overwritten" with scenarios {
     expect run_command("{command} table.txt -o ./table.txt")
       == refused(2, "./table.txt would overwrite the original")
     expect read_file_bytes("table.txt") == table_listing
+  })
+}
+
+test "the original is safe if it's moved to the output's name while it's stripped" with scenarios {
+  with_tool(() => {
+    // By its fourth file operation, the command has the original open.
+    (ended, _) = sim.pause_at_file_operation(
+      4,
+      1m,
+      () => run_command("strip table.txt -o out"),
+      _ => main_host().run_function(() => io.rename("table.txt", "out")),
+    )
+
+    expect ended == refused(2, "out would overwrite the original")
+    expect read_file_bytes("out") == table_listing
   })
 }
 
