@@ -131,6 +131,15 @@ fn main() -> u8 {
       and every io.read(original, _) returned _ { io.is_same_file(original, target) returned false }
   }
 
+  // That goes by its name. This goes by the file itself, which may have been moved since.
+  claim before io.save_with(target, _) {
+    io.File.stat returned _ and every io.File.stat returned original {
+      any io.stat(path) returned found {
+        path == target and not (found is some(there) and there.is_same_file(original))
+      }
+    }
+  }
+
   // Rule 6: no file, however damaged, crashes a command.
   claim never panics
 

@@ -1,4 +1,5 @@
 // These tests run the real main on a simulated machine.
+import file_details
 import io
 import server/scenarios {
   CommandResult, check_all_or_nothing, check_concurrent, main_host, read_file_bytes, run_command,
@@ -131,6 +132,51 @@ test "the original is safe if it's moved to the output's name while it's strippe
 
     expect ended == refused(2, "out would overwrite the original")
     expect read_file_bytes("out") == table_listing
+  })
+}
+
+// What another program may do to the original, and the output that the command was given.
+table Meddling    | out: Str {
+  moves           | "new"
+  moves_over      | "old"
+  links           | "new"
+  moves_and_links | "new"
+  saves_again     | "table.txt"
+}
+
+fn meddle(meddling: Meddling) {
+  match meddling {
+    :moves => io.rename("table.txt", "new")
+    :moves_over => io.rename("table.txt", "old")
+    :links => file_details.make_symlink("table.txt", "new")
+    :moves_and_links => {
+      io.rename("table.txt", "aside")
+      file_details.make_symlink("aside", "new")
+    }
+    :saves_again => io.save("table.txt", table_listing)
+  }
+}
+
+test "wherever the original goes before the new file is begun, it survives" with scenarios {
+  (command, meddling, operation) = (each("pack", "strip"), each(Meddling.all), each(1..=40))
+  with_tool(() => {
+    write_file("old", "an earlier image")
+    names = main_host().run_function(() => io.list_names("."))
+    (_, was_in_time) = sim.pause_at_file_operation(
+      operation,
+      1m,
+      () => run_command("{command} table.txt -o {meddling.out}"),
+      _ => main_host().run_function(() => {
+        // Once there's another file, the next operation may be the rename, which nothing can stop.
+        is_in_time = io.list_names(".") == names
+        if is_in_time { meddle(meddling) }
+        is_in_time
+      }),
+    )
+
+    if operation == 1 { expect was_in_time == true }
+    if operation == 40 { expect was_in_time is none }  // So no operation was left out.
+    expect ["table.txt", "new", "old", "aside"].any(name => read_file_bytes(name) == table_listing)
   })
 }
 
