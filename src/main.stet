@@ -39,35 +39,50 @@ table Trouble | exit_code: u8 {
 
 type Failure { trouble: Trouble, message: Text }
 
-fn load(file: cli.File) -> World {
-  claim if succeeds { result.is_well_formed() }
+// What a command has read. `stat` tells the file from any other, even if its name changes.
+data Original { file: cli.File, stat: io.Stat, world: World }
 
-  contents = io.read(file.path(), max_bytes: image.max_file_size) catch e {
+fn load(file: cli.File) -> Original {
+  claim if succeeds { result.world.is_well_formed() }
+
+  (stat, contents) = {
+    opened = io.open(file.path())
+    (opened.stat(), opened.read_all(max_bytes: image.max_file_size))
+  } catch e {
     fail Failure { trouble: :bad_request, message: e.unquoted() }
   }
 
-  if packed.is_packed(contents) {
+  world = if packed.is_packed(contents) {
     World { image: packed.decode(contents) } catch e { fail bad_image(file, "{e}") }
   } else {
     listing.read(contents) catch e { fail bad_image(file, "{e}") }
   }
+
+  Original { file, stat, world }
 }
 
 fn bad_image(file: cli.File, reason: Str) -> Failure {
   Failure { trouble: :bad_image, message: "{file.text()}: {reason}" }
 }
 
-// Even packing loses labels and comments, so no command may replace the file that it read.
-fn save(original: cli.File, out: cli.File, contents: [u8]) {
-  claim before io.save_with(target, _) { io.is_same_file(original.path(), target) returned false }
+// Even packing loses labels and comments, so no command may replace the file that it read, or one
+// that has taken that file's name since, as when an editor saves it.
+fn protect(original: Original, out: cli.File) {
+  if io.is_same_file(original.file.path(), out.path())
+      or (io.stat(out.path()) is some(there) and there.is_same_file(original.stat)) {
+    fail Failure { trouble: :bad_request, message: "{out.text()} would overwrite the original" }
+  }
+}
 
+fn save(original: Original, out: cli.File, contents: [u8]) {
   {
-    if io.is_same_file(original.path(), out.path()) {
-      fail Failure { trouble: :bad_request, message: "{out.text()} would overwrite the original" }
-    }
+    protect(original, out)
 
     // Unlike `io.save`, this refuses a stream or a device, which it couldn't replace whole.
-    io.save_with(out.path(), add => add(contents))
+    io.save_with(out.path(), add => {
+      add(contents)
+      protect(original, out)  // A large image takes a while to write.
+    })
   } catch io.Error(e) {
     fail Failure { trouble: :lost_output, message: e.unquoted() }
   }
@@ -86,19 +101,20 @@ fn save_stripped(file: cli.File, options: Strip) {
   claim before save(_, _, saved) {
     any load returned loaded {
       any strip.strip(source) returned stripped {
-        identical(source, loaded.image) and any packed.encode(encoded) returned bytes {
+        identical(source, loaded.world.image) and any packed.encode(encoded) returned bytes {
           identical(encoded, stripped.small) and bytes == saved
         }
       }
     }
   }
 
-  world = load(file)
+  original = load(file)
+  world = original.world
   Stripped { marks, plan, small } = strip.strip(world.image)
   contents = packed.encode(small)
 
   // This comes first, so that the image is saved even if the report is piped to `head`.
-  save(file, options.out, contents)
+  save(original, options.out, contents)
   print(add => {
     explain.report(world, marks, plan, options.dropped, line => add(line))
     add(explain.summary(world.image, small, packed.encode(world.image).size, contents.size))
@@ -106,7 +122,7 @@ fn save_stripped(file: cli.File, options: Strip) {
 }
 
 fn why(file: cli.File, name: Str) -> Text {
-  world = load(file)
+  world = load(file).world
   id = world.image.find_method(name)
     else fail Failure { trouble: :bad_request, message: "{file.text()} has no method {name}" }
 
@@ -117,8 +133,11 @@ fn run(command: Command) {
   match command {
     :strip(file, options) => save_stripped(file, options)
     :why(file, method) => print_text(why(file, method))
-    :pack(file, options) => save(file, options.out, packed.encode(load(file).image))
-    :show(file) => print_text(show.listing_of(load(file)))
+    :pack(file, options) => {
+      original = load(file)
+      save(original, options.out, packed.encode(original.world.image))
+    }
+    :show(file) => print_text(show.listing_of(load(file).world))
   }
 }
 
@@ -127,8 +146,8 @@ fn main() -> u8 {
   claim never uses files except [files.read, io.save_with]
   claim never uses io.save_with except [save]
   claim before io.save_with(target, _) {
-    io.read returned _
-      and every io.read(original, _) returned _ { io.is_same_file(original, target) returned false }
+    io.open returned _
+      and every io.open(original) returned _ { io.is_same_file(original, target) returned false }
   }
 
   // That goes by its name. This goes by the file itself, which may have been moved since.
