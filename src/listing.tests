@@ -41,6 +41,12 @@ test "a listing from Windows reads the same" {
   expect read("\u{feff}" + sample.replace("\n", "\r\n")) == read(sample)
 }
 
+test "a carriage return doesn't hide the line after it" {
+  first = each("sends m", "// a comment")
+  expect problem("class A\ncontroller\n{first}\rcreates A")
+    == "line 3: there's a carriage return inside this line, which has to end with a line feed"
+}
+
 test "a mistake is reported with its line" {
   for (text, expected) in [
     ("", "line 1: the listing ends with no controller"),
