@@ -1,3 +1,7 @@
+import random { Rng }
+import ./model
+import ./show
+
 const sample = """
   // Everything here is used before it's declared.
   controller
@@ -86,4 +90,58 @@ test "a mistake is reported with its line" {
 test "a file that's one long word gets a short message" {
   start = "x".repeat(40)
   expect problem("x".repeat(5000)) == "line 1: no line begins with '{start}...'"
+}
+
+// The lines that `show` prints, without the blank ones.
+fn lines_of(source: Image) -> List<Text> {
+  show.listing_of(World { image: source })
+    .lines()
+    .filter(line => not line.is_blank())
+    .map(line => "{line.trim()}")
+}
+
+const list_keywords: List<Text> = ["messages", "sends", "builds", "creates", "calls", "uses"]
+
+// Types the lines as a person might: with any spacing, with comments, and with some lists joined.
+fn typed(edit rng: Rng, lines: [Text], line_ends: [Text]) -> Text {
+  var text = "", previous = ""
+  for line in lines {
+    words = line.words().list()
+    is_joined = words[0] == previous and list_keywords.has(words[0]) and rng.chance(0.5)
+    if not is_joined {
+      text.add(line_ends[rng.below(line_ends.size)])
+      if rng.chance(0.1) {
+        text.add(" // sends m0{line_ends[rng.below(line_ends.size)]}")
+      }
+    }
+
+    for index, word in words[Int(is_joined)..] {
+      if is_joined or index > 0 or rng.chance(0.5) { text.add([" ", "\t", "   "][rng.below(3)]) }
+      text.add(word)
+    }
+
+    previous = words[0]
+  }
+
+  text
+}
+
+const line_feeds: List<Text> = ["\n", "\r\n", "\n\r", "\r\r\n", " \n\n"]
+
+test "however a listing is typed, it means the same" (seed: u32) {
+  var rng = random.new(seed), source = model.random_image(seed)
+  expect read(typed(edit rng, lines_of(source), line_feeds)).image == source
+}
+
+test "a listing with lone carriage returns is refused, or means what it shows" (seed: u32) {
+  var rng = random.new(seed), source = model.random_image(seed)
+  var line_ends = List<Text>.filled(30, "\n")
+  line_ends.push("\r")
+  text = typed(edit rng, lines_of(source), line_ends)
+  found = read(text) catch mistake {
+    expect text.lines()[mistake.line - 1].has('\r')
+    return
+  }
+
+  expect found.image == source
 }
