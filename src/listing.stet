@@ -78,6 +78,12 @@ fn first_pass(text: [u8]) -> Reader {
     invariant _rest.remaining() == lines[index..]
     invariant reader.has_declared(lines[..index])
 
+    // An editor may show this as two lines, and the second would be lost in the first.
+    if line.trim().has('\r') {
+      problem = "there's a carriage return inside this line, which has to end with a line feed"
+      fail Mistake { line: index + 1, problem }
+    }
+
     if split_words(line, edit words) {
       reader.line = index + 1
       reader.declare(words[0], words[1..])
