@@ -6,6 +6,8 @@ import server/scenarios {
   start_command, write_file,
 }
 import sim
+import system { FakeDisk, FakeEnv }
+import tasks
 import ./model
 
 const table_listing: [u8] = embed "../examples/table.txt"
@@ -207,4 +209,39 @@ test "a reader that goes away ends the tool with 141" with scenarios {
     process.close_output()
     expect process.wait_for_exit(1m) == 141
   })
+}
+
+// Standard output that only counts its bytes.
+type Meter { size: Int = 0 }
+
+Meter is Stdout {
+  fn write(edit self, data: [u8]) { @size += data.size }
+  fn flush(self) -> Stdout.flush { :done }
+  fn write_unbuffered(edit self, data: [u8], _more_ms: Int) -> Stdout.write_unbuffered {
+    @size += data.size
+    :done
+  }
+}
+
+// Runs a command on the file "in" with 8 MB of memory, and returns how many bytes it printed.
+fn printed_in_8_mb(arguments: Str, file: [u8]) -> Int {
+  tasks.isolated(limits: tasks.Limits { memory: 8 << 20 }, () => {
+    var disk = FakeDisk.new(), meter = Meter {}
+    disk.files["in"] = file
+    env = FakeEnv { arguments: arguments.words().map(word => "{word}") }
+    with Env = take env, Stdout = edit meter, Fs, Disk, FileInfo, FileControl = take disk {
+      expect main() == 0
+    }
+
+    meter.size
+  })
+}
+
+test "a small image with a long listing is shown in little memory" {
+  source = image.Image {
+    messages: ["m".repeat(10_000)],
+    roots: List.filled(10_000, :sends(image.MessageId(0))),
+  }
+
+  expect printed_in_8_mb("show in", packed.encode(source)) > 100_000_000
 }
