@@ -245,3 +245,26 @@ test "a small image with a long listing is shown in little memory" {
 
   expect printed_in_8_mb("show in", packed.encode(source)) > 100_000_000
 }
+
+// An image of under 200 KB, which uses a long name 4,000 times in each way that there is.
+fn wordy_image() -> image.Image {
+  var text = "messages long\nclass Long\nmethod long\n", rest = ""
+  for i in 0..4000 {
+    text.add("method m{i + 1}\ncalls Long.m{i}\nmethod dropped{i}\n")
+    rest.add("controller\nsends long\nbuilds long\ncreates Long\ncalls Long.long\n")
+    rest.add("class C{i} < Long\nobject {i} Long\n")
+  }
+
+  text.add("method m0\n{rest}slots{" #long".repeat(4000)}\ncontroller\ncalls Long.m4000")
+  var source = listing.read(text).image
+  source.messages[0] = "m".repeat(5000)
+  source.classes[0].name = "C".repeat(5000)
+  source
+}
+
+test "no command's memory grows with how much it prints" {
+  source = wordy_image()
+  file = packed.encode(source)
+  command = each("show in", "strip in -o out --dropped", "why in {source.classes[0].name}.m0")
+  expect file.size < 200_000 and printed_in_8_mb(command, file) > 40_000_000
+}
