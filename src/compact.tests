@@ -4,7 +4,7 @@ import ./image { World }
 import ./listing
 import ./model
 import ./packed
-import ./show
+import ./printed
 import ./strip
 
 fn stripped(source: Image) -> Image { strip.strip(source).small }
@@ -109,7 +109,7 @@ test "an image survives both formats, and once stripped has nothing more to lose
     small = stripped(source)
     for saved in [source, small] {
       expect packed.decode(packed.encode(saved)) == saved
-      expect listing.read(show.listing_of(World { image: saved })).image == saved
+      expect listing.read(printed.listing_of(World { image: saved })).image == saved
     }
 
     expect stripped(small) == small

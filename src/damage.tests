@@ -9,7 +9,7 @@ import ./listing
 import ./mark
 import ./model
 import ./packed
-import ./show
+import ./printed
 
 fn has_targets(source: Image, links: [Link]) -> Bool {
   links.all(link => match link {
@@ -51,7 +51,7 @@ fn expect_usable(world: World) {
   source = world.image
   expect_sound(source)
   expect packed.decode(packed.encode(source)) == source
-  expect listing.read(show.listing_of(world)).image == source
+  expect listing.read(printed.listing_of(world)).image == source
 
   (marks, live) = (mark.mark(source), model.live_in(source))
   plan = compact.plan(source, marks)
@@ -64,7 +64,7 @@ fn expect_usable(world: World) {
   for index in 0..min(source.methods.size, 40) {
     id = MethodId(index)
     expect source.find_method(source.method_name(id)) == id
-    expect explain.why(world, marks, id).contains(" is kept:") == live.methods.has(id)
+    expect printed.why(world, marks, id).contains(" is kept:") == live.methods.has(id)
   }
 }
 
@@ -117,7 +117,7 @@ const odd_words: List<Text> = """
 
 fn damaged_listing(seed: Int) -> List<u8> {
   var rng = random.new(seed)
-  text = show.listing_of(World { image: model.random_image(seed) })
+  text = printed.listing_of(World { image: model.random_image(seed) })
   var lines = text.lines().map(line => line.words().map(word => "{word}"))
   for _ in 0..1 + rng.below(2) {
     odd = rng.sample(odd_words, 1 + rng.below(3))

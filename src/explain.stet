@@ -51,25 +51,27 @@ pub fn summary(before: Image, after: Image, size_before: Size, size_after: Size)
     """
 }
 
-// Returns the whole chain of reasons for one method, from the controller on, or why it's dropped.
-pub fn why(world: World, marks: Marks, id: MethodId) -> Text {
+// Passes `add` each line of one method's chain of reasons, from the controller on, or else why it's
+// dropped.
+pub fn why<E>(world: World, marks: Marks, id: MethodId, add: fn(Str) fails E) {
   proved require is_marked(world, marks) and Int(id) < world.image.methods.size
   claim never panics
 
   name = world.image.method_name(id)
   if not marks.is_live(:method(id)) {
     has_heir = classes_with_live_heirs(world.image, marks)
-    return "{name} is dropped: {why_dropped(world.image, marks, has_heir, id)}\n"
+    return add("{name} is dropped: {why_dropped(world.image, marks, has_heir, id)}\n")
   }
 
-  var out = "{name} is kept:\n"
+  add("{name} is kept:\n")
+  var line = ""
   for step in reverse chain_from(world.image, marks, :method(id)) {
-    out.add("  ")
-    add_step(edit out, world, step)
-    out.add("\n")
+    line.clear()
+    line.add("  ")
+    add_step(edit line, world, step)
+    line.add("\n")
+    add(line)
   }
-
-  out
 }
 
 // Returns the steps that lead from a live thing back to the controller.

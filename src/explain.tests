@@ -2,6 +2,7 @@
 import ./compact
 import ./image { Link, ObjectId }
 import ./model
+import ./printed
 
 // Returns every sentence that's true of the image, with what it takes to be live and what it makes
 // live.
@@ -62,7 +63,7 @@ test "each line of a chain is true and follows from those above, and the last is
     (world, marks, sentences) = (World { image: source }, mark.mark(source), true_sentences(source))
     for id in model.live_in(source).methods {
       var shown: List<Text> = ["the controller"]
-      text = why(world, marks, id)
+      text = printed.why(world, marks, id)
       for line in text.lines()[1..] {
         (premises, conclusion) = try sentences.get(line.trim())
         expect premises.all(premise => shown.has(premise))
@@ -91,7 +92,7 @@ test "the report has a line for each method, with its true numbers and a true re
     expect report_lines(world, marks, plan, false) == lines.filter(line => line.starts_with("kept"))
 
     for id: MethodId, method in source.methods {
-      (name, chain) = (source.method_name(id), why(world, marks, id))
+      (name, chain) = (source.method_name(id), printed.why(world, marks, id))
       if not live.methods.has(id) {
         reason = try chain.trim().strip_prefix("{name} is dropped: ")
         expect lines[Int(id)] == "dropped {name} ({Int(id)}): {reason}"
@@ -130,7 +131,7 @@ test "the reason for dropping a method is true" {
     answers = model.answers_in(source)
     for id: MethodId, method in source.methods {
       if live.methods.has(id) { continue }
-      text = why(world, marks, id)
+      text = printed.why(world, marks, id)
       has_heir = live.classes.any(class => descends(source, class, method.owner))
       has_receiver = live.classes.any(class => answers[class].get(method.message) == id)
       expect text.contains("no live code asks") == not live.messages.has(method.message)

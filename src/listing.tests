@@ -1,6 +1,6 @@
 import random { Rng }
 import ./model
-import ./show
+import ./printed
 
 const sample = """
   // Everything here is used before it's declared.
@@ -94,7 +94,7 @@ test "a file that's one long word gets a short message" {
 
 // The lines that `show` prints, without the blank ones.
 fn lines_of(source: Image) -> List<Text> {
-  show.listing_of(World { image: source })
+  printed.listing_of(World { image: source })
     .lines()
     .filter(line => not line.is_blank())
     .map(line => "{line.trim()}")

@@ -94,8 +94,6 @@ fn print(write: fn(fn([u8]) fails io.Error) fails io.Error) {
   }
 }
 
-fn print_text(text: Str) { print(add => add(text)) }
-
 fn save_stripped(file: cli.File, options: Strip) {
   // What's saved is the result of stripping what was read.
   claim before save(_, _, saved) {
@@ -121,23 +119,27 @@ fn save_stripped(file: cli.File, options: Strip) {
   })
 }
 
-fn why(file: cli.File, name: Str) -> Text {
+fn why(file: cli.File, name: Str) {
   world = load(file).world
   id = world.image.find_method(name)
     else fail Failure { trouble: :bad_request, message: "{file.text()} has no method {name}" }
 
-  explain.why(world, mark.mark(world.image), id)
+  marks = mark.mark(world.image)
+  print(add => explain.why(world, marks, id, line => add(line)))
 }
 
 fn run(command: Command) {
   match command {
     :strip(file, options) => save_stripped(file, options)
-    :why(file, method) => print_text(why(file, method))
+    :why(file, method) => why(file, method)
     :pack(file, options) => {
       original = load(file)
       save(original, options.out, packed.encode(original.world.image))
     }
-    :show(file) => print_text(show.listing_of(load(file).world))
+    :show(file) => {
+      world = load(file).world
+      print(add => show.listing(world, piece => add(piece)))
+    }
   }
 }
 

@@ -2,75 +2,65 @@
 import codec
 import ./image { Link, ObjectId, Slot, World }
 
-pub fn listing_of(world: World) -> Text {
+// Passes `add` the listing in pieces. It spells a name at each use, so it may dwarf the image.
+pub fn listing<E>(world: World, add: fn(Str) fails E) {
   proved require world.is_well_formed()
   claim never panics
 
   source = world.image
-  var out = ""
-  for name in source.messages { out.add("messages {name}\n") }
+  for name in source.messages { add("messages {name}\n") }
 
-  out.add("\ncontroller\n")
-  add_links(edit out, world, "  ", source.roots)
+  add("\ncontroller\n")
+  for link in source.roots { add("  {link_text(world, link)}\n") }
 
   starts = source.method_starts()
   for index, class in source.classes {
-    out.add("\nclass {class.name}")
-    if class.parent is some(parent) { out.add(" < {source.classes[parent].name}") }
-    out.add("\n")
+    add("\nclass {class.name}")
+    if class.parent is some(parent) { add(" < {source.classes[parent].name}") }
+    add("\n")
     for method in starts[index]..starts[index + 1] {
-      out.add("  method {source.messages[source.methods[method].message]}\n")
-      add_links(edit out, world, "    ", source.links.row(method))
-      add_bytes(edit out, "    code", source.code.row(method))
+      add("  method {source.messages[source.methods[method].message]}\n")
+      for link in source.links.row(method) { add("    {link_text(world, link)}\n") }
+      for code in source.code.row(method).chunks(32) { add("    code {codec.hex(code)}\n") }
     }
   }
 
   for id: ObjectId, object in source.objects {
-    out.add("\nobject {world.label(id)} {source.classes[object.class].name}\n")
-    add_slots(edit out, world, source.slots.row(Int(id)))
-    add_bytes(edit out, "  data", source.data.row(Int(id)))
+    add("\nobject {world.label(id)} {source.classes[object.class].name}\n")
+    for slots in source.slots.row(Int(id)).chunks(8) { add(slots_line(world, slots)) }
+    for data in source.data.row(Int(id)).chunks(32) { add("  data {codec.hex(data)}\n") }
   }
-
-  out
 }
 
-fn add_links(edit out: Text, world: World, indent: Str, links: [Link]) {
-  proved require world.is_well_formed()
-  proved require every link in links { world.image.counts().has_link(link) }
+fn link_text(world: World, link: Link) -> Text {
+  proved require world.is_well_formed() and world.image.counts().has_link(link)
   claim never panics
 
   source = world.image
-  for link in links {
-    match link {
-      :sends(message) => out.add("{indent}sends {source.messages[message]}\n")
-      :builds(message) => out.add("{indent}builds {source.messages[message]}\n")
-      :creates(class) => out.add("{indent}creates {source.classes[class].name}\n")
-      :calls(method) => out.add("{indent}calls {source.method_name(method)}\n")
-      :uses(object) => out.add("{indent}uses {world.label(object)}\n")
-    }
+  match link {
+    :sends(message) => "sends {source.messages[message]}"
+    :builds(message) => "builds {source.messages[message]}"
+    :creates(class) => "creates {source.classes[class].name}"
+    :calls(method) => "calls {source.method_name(method)}"
+    :uses(object) => "uses {world.label(object)}"
   }
 }
 
-fn add_slots(edit out: Text, world: World, slots: [Slot]) {
+fn slots_line(world: World, slots: [Slot]) -> Text {
   proved require world.is_well_formed()
   proved require every slot in slots { world.image.counts().has_slot(slot) }
   claim never panics
 
-  for line in slots.chunks(8) {
-    out.add("  slots")
-    for slot in line {
-      match slot {
-        :nil => out.add(" nil")
-        :number(number) => out.add(" {number}")
-        :object(object) => out.add(" @{world.label(object)}")
-        :message(message) => out.add(" #{world.image.messages[message]}")
-      }
+  var line = "  slots"
+  for slot in slots {
+    match slot {
+      :nil => line.add(" nil")
+      :number(number) => line.add(" {number}")
+      :object(object) => line.add(" @{world.label(object)}")
+      :message(message) => line.add(" #{world.image.messages[message]}")
     }
-
-    out.add("\n")
   }
-}
 
-fn add_bytes(edit out: Text, keyword: Str, bytes: [u8]) {
-  for line in bytes.chunks(32) { out.add("{keyword} {codec.hex(line)}\n") }
+  line.add("\n")
+  line
 }

@@ -1,4 +1,5 @@
 import ./listing
+import ./printed { listing_of }
 
 const table_listing: [u8] = embed "../examples/table.txt"
 
