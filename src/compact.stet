@@ -49,6 +49,24 @@ pub spec fn Plan.fits(self, source: Image) -> Bool {
     })
 }
 
+// Whether just the marked objects stay, and any name or class that isn't marked stays only for the
+// sake of a kept method or subclass.
+pub spec fn Plan.has_nothing_spare(self, marks: Marks) -> Bool {
+  source = marks.source
+  (every id: ObjectId { @keeps(:object(id)) == marks.has(:object(id)) })
+    and (every id: MessageId {
+      if @keeps(:message(id)) and not marks.has(:message(id)) {
+        any index, method in source.methods { @methods.keeps(index) and method.message == id }
+      }
+    })
+    and (every id: ClassId {
+      if @keeps(:class(id)) and not marks.has(:class(id)) {
+        (any index, method in source.methods { @methods.keeps(index) and method.owner == id })
+          or (any index, class in source.classes { @classes.keeps(index) and class.parent == id })
+      }
+    })
+}
+
 // A little more stays than is live. A method that's only called still needs its name and its class,
 // and a class needs its ancestors to inherit through, even if those have no instances or methods.
 pub fn plan(source: Image, marks: Marks) -> Plan {
@@ -63,23 +81,7 @@ pub fn plan(source: Image, marks: Marks) -> Plan {
   }
 
   claim every id: MethodId { result.keeps(:method(id)) == marks.has(:method(id)) }
-  claim every id: ObjectId { result.keeps(:object(id)) == marks.has(:object(id)) }
-
-  // Any other name or class stays only for the sake of a kept method or subclass.
-  claim every id: MessageId {
-    if result.keeps(:message(id)) and not marks.has(:message(id)) {
-      any index, method in source.methods { result.methods.keeps(index) and method.message == id }
-    }
-  }
-
-  claim every id: ClassId {
-    if result.keeps(:class(id)) and not marks.has(:class(id)) {
-      (any index, method in source.methods { result.methods.keeps(index) and method.owner == id })
-        or (any index, class in source.classes {
-          result.classes.keeps(index) and class.parent == id
-        })
-    }
-  }
+  claim result.has_nothing_spare(marks)
 
   var messages = List.filled_by(source.messages.size, i => marks.is_live(:message(MessageId(i))))
   var classes = List.filled_by(source.classes.size, i => marks.is_live(:class(ClassId(i))))

@@ -34,6 +34,9 @@ pub fn strip(source: Image) -> Stripped {
       == (is_called(result.marks, method) or is_asked_for(result.marks, method))
   }
 
+  // Just the live objects stay, and any other name or class only if something kept needs it.
+  claim result.plan.has_nothing_spare(result.marks)
+
   // Rule 3: a name that live code may build is live, so it stays, and rule 1 covers its methods.
   claim every actor: Actor {
     every name: MessageId {
