@@ -75,6 +75,8 @@ fn protect(original: Original, out: cli.File) {
 }
 
 fn save(original: Original, out: cli.File, contents: [u8]) {
+  claim if succeeds { io.save_with(out.path()) returned _ }
+
   {
     protect(original, out)
 
@@ -95,7 +97,8 @@ fn print(write: fn(fn([u8]) fails io.Error) fails io.Error) {
 }
 
 fn save_stripped(file: cli.File, options: Strip) {
-  // What's saved is the result of stripping what was read.
+  // Success means that it's saved, and what's saved is the result of stripping what was read.
+  claim if succeeds { save(out: options.out) returned _ }
   claim before save(_, _, saved) {
     any load returned loaded {
       any strip.strip(source) returned stripped {
@@ -119,6 +122,20 @@ fn save_stripped(file: cli.File, options: Strip) {
   })
 }
 
+fn save_packed(file: cli.File, options: Pack) {
+  claim if succeeds { save(out: options.out) returned _ }
+  claim before save(_, _, saved) {
+    any load returned loaded {
+      any packed.encode(encoded) returned bytes {
+        identical(encoded, loaded.world.image) and bytes == saved
+      }
+    }
+  }
+
+  original = load(file)
+  save(original, options.out, packed.encode(original.world.image))
+}
+
 fn why(file: cli.File, name: Str) {
   world = load(file).world
   id = world.image.find_method(name)
@@ -132,10 +149,7 @@ fn run(command: Command) {
   match command {
     :strip(file, options) => save_stripped(file, options)
     :why(file, method) => why(file, method)
-    :pack(file, options) => {
-      original = load(file)
-      save(original, options.out, packed.encode(original.world.image))
-    }
+    :pack(file, options) => save_packed(file, options)
     :show(file) => {
       world = load(file).world
       print(add => show.listing(world, piece => add(piece)))
