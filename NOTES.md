@@ -20,6 +20,8 @@
 - `calls` names the class that defines the method, and not one that inherits it. It makes neither that class nor that message live.
 - A class with no instances stays if a kept method belongs to it or a kept class descends from it. That alone keeps none of its methods.
 - `builds` takes whole names, and no patterns.
+- Messages are numbered as `messages` and `method` lines first name them, and the rest as they're first used. Naming one again doesn't move it.
+- A list such as `builds` may be empty, and then the line is ignored.
 - A listing with no `controller` line is refused. If it has several, their lists are joined.
 - Where a method has several reasons to stay, the first that's found is given.
 - A packed image has no object labels, so its objects are shown by number, as in `@3`.

@@ -41,6 +41,11 @@ test "every kind of line is read" {
   expect found.objects[1].class == ClassId(1) and found.data.row(1) == [42]
 }
 
+test "messages are numbered as they're first declared, and then as they're first used" {
+  text = "controller\nsends used\nmessages first\nclass A\nmethod own\nmessages last own first"
+  expect read(text).image.messages == ["first", "own", "last", "used"]
+}
+
 test "a listing from Windows reads the same" {
   expect read("\u{feff}" + sample.replace("\n", "\r\n")) == read(sample)
 }
