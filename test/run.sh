@@ -65,5 +65,15 @@ expect_exit 3 "$PROGRAM" pack in.txt -o no/such/folder.img
 expect_exit 2 "$PROGRAM" show missing
 expect_text err 'no such file or folder'
 
+# The file is one hole of 4 GiB, which is a byte too many.
+dd if=/dev/null of=huge bs=1048576 seek=4096 2> err
+expect_exit 2 "$PROGRAM" show huge
+expect_text err 'too large'
+rm huge
+
+# A pipe will do as the input.
+cat in.txt | expect_exit 0 "$PROGRAM" pack /dev/stdin -o piped.img
+cmp piped.img full.img
+
 expect_exit 0 "$PROGRAM" --help
 expect_text out usage
