@@ -4,6 +4,8 @@
 - **What does an image look like?** SPEC.md gives no format, so this project defines two: a listing that people write, and a packed image for the controller. A real controller's loader would have to follow the second.
 - **Is a message name that sits in a live object's slot live?** SPEC.md doesn't say. It's taken to be, since live code could load it and send it. A method too many costs bytes, and one too few breaks a game.
 - **How big may the result be?** SPEC.md gives no size for the controller, so the new size is reported, and isn't held to a limit.
+- **Should a listing have to say where it ends?** It has no end mark or checksum, so one that's cut short or mistyped may still be valid, and is then stripped as the smaller world that it describes. That falls short of rule 6. A required `end` line would catch a cut, but every existing listing would need one.
+- **Should `-o` replace a file that's already there?** It does, unless that's the input. So rule 7 can still be broken by piping the original in, as in `cat a | winnow pack /dev/stdin -o a`, or by moving it to the output's name during the final sync. Never replacing a file would close both, but the old output would have to be removed before each run.
 
 ## Rules that must always hold
 1. Every live class answers every live message with the same method as before, including inherited ones.
@@ -26,6 +28,6 @@
 - Where a method has several reasons to stay, the first that's found is given.
 - A packed image has no object labels, so its objects are shown by number, as in `@3`.
 - The report's `bytes` line compares packed sizes, even if the input was a listing.
-- `-o` replaces an existing file, unless that's the input. The image is saved before the report is printed.
+- `-o` replaces an existing file, unless that's the input, even if it's been moved since it was read. The image is saved before the report is printed.
 - `-o` refuses a pipe, a stream such as /dev/stdout, or any device but /dev/null, since it could be left with half an image.
 - An input has to be smaller than 4 GiB, since things are numbered in 32 bits.
