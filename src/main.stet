@@ -1,5 +1,6 @@
 // The command line, and all of the program's input and output.
 import cli
+import file_changes
 import io
 import system
 import ./explain
@@ -75,14 +76,26 @@ fn protect(original: Original, out: cli.File) {
 }
 
 fn save(original: Original, out: cli.File, contents: [u8]) {
-  claim if succeeds { io.save_with(out.path()) returned _ }
+  claim if succeeds {
+    out.path().display() == "/dev/null" or file_changes.save_by_writer(out.path()) returned _
+  }
+
+  // A file is given all of the contents, once, and nothing else.
+  claim before file_changes.Writer.add(_, written) { written == contents }
+  claim file_changes.Writer.add.calls.size <= 1
+
+  if out.path().display() == "/dev/null" { return }
 
   {
     protect(original, out)
 
-    // Unlike `io.save`, this refuses a stream or a device, which it couldn't replace whole.
-    io.save_with(out.path(), add => {
-      add(contents)
+    // This refuses a stream or a device, which it couldn't replace whole. So does `io.save_with`,
+    // but a claim can't see what that writes.
+    file_changes.save_by_writer(out.path(), writer => {
+      // The new file only takes the output's name if this succeeds.
+      claim if succeeds { file_changes.Writer.add returned _ }
+
+      writer.add(contents)
       protect(original, out)  // A large image takes a while to write.
     })
   } catch io.Error(e) {
@@ -159,15 +172,15 @@ fn run(command: Command) {
 
 fn main() -> u8 {
   // Rule 7: the only write is a whole-file save, and never to a file that was read.
-  claim never uses files except [files.read, io.save_with]
-  claim never uses io.save_with except [save]
-  claim before io.save_with(target, _) {
+  claim never uses files except [files.read, file_changes.save_by_writer, file_changes.Writer.add]
+  claim never uses file_changes.save_by_writer except [save]
+  claim before file_changes.save_by_writer(target, _) {
     io.open returned _
       and every io.open(original) returned _ { io.is_same_file(original, target) returned false }
   }
 
   // That goes by its name. This goes by the file itself, which may have been moved since.
-  claim before io.save_with(target, _) {
+  claim before file_changes.save_by_writer(target, _) {
     io.File.stat returned _ and every io.File.stat returned original {
       any io.stat(path) returned found {
         path == target and not (found is some(there) and there.is_same_file(original))

@@ -1,6 +1,7 @@
 // These tests run the real main on a simulated machine.
 import file_details
 import io
+import random
 import server/scenarios {
   CommandResult, check_all_or_nothing, check_concurrent, main_host, read_file_bytes, run_command,
   start_command, write_file,
@@ -66,6 +67,21 @@ test "the totals are those of the file that was read and the one that was saved"
       ]
     }
   )
+}
+
+test "an image of several megabytes is saved byte for byte" with scenarios {
+  command = each("pack", "strip")
+  var rng = random.new(1), source = image.Image { roots: [:uses(image.ObjectId(0))] }
+  source.classes.push(image.Class { name: "A", parent: none })
+  source.objects.push(image.Object { class: image.ClassId(0) })
+  source.slots.end_row()
+  source.data.extend(rng.bytes(3_000_000))
+  source.data.end_row()
+  with_tool(() => {
+    write_file("full.img", packed.encode(source))
+    expect run_command("{command} full.img -o out").exit_code == 0
+    expect read_file_bytes("out") == read_file_bytes("full.img")
+  })
 }
 
 test "why traces a method back to the controller" with scenarios {
