@@ -138,6 +138,19 @@ test "the original is never overwritten" with scenarios {
   })
 }
 
+fn not_packed(out: Str) -> CommandResult {
+  refused(2, "{out} isn't a packed image, so it won't be replaced")
+}
+
+test "a listing survives when the two names are swapped" with scenarios {
+  command = each("pack", "strip")
+  with_tool(() => {
+    expect run_command("strip table.txt -o small.img").exit_code == 0
+    expect run_command("{command} small.img -o table.txt") == not_packed("table.txt")
+    expect read_file_bytes("table.txt") == table_listing
+  })
+}
+
 test "the original is safe if it's moved to the output's name while it's stripped" with scenarios {
   with_tool(() => {
     // By its fourth file operation, the command has the original open.

@@ -75,5 +75,27 @@ rm huge
 cat in.txt | expect_exit 0 "$PROGRAM" pack /dev/stdin -o piped.img
 cmp piped.img full.img
 
+# It can't be told which file a pipe's bytes came from, so only an empty one is replaced.
+for command in pack strip; do
+  for original in in.txt full.img; do
+    cp "$original" mine
+    cat mine | expect_exit 2 "$PROGRAM" "$command" /dev/stdin -o mine
+    expect_text err 'the input came through a pipe, so the old output mine has to be removed first'
+    cmp mine "$original"
+    cmp out /dev/null
+  done
+
+  : > empty
+  cat in.txt | expect_exit 0 "$PROGRAM" "$command" /dev/stdin -o empty
+  cat in.txt | expect_exit 0 "$PROGRAM" "$command" /dev/stdin -o /dev/null
+  cat in.txt | expect_exit 3 "$PROGRAM" "$command" /dev/stdin -o /dev/fd/3 3>> third
+
+  # A redirected file is an ordinary one.
+  expect_exit 0 "$PROGRAM" "$command" /dev/stdin -o mine < in.txt
+  cmp mine empty
+  expect_exit 2 "$PROGRAM" "$command" /dev/stdin -o mine < mine
+  expect_text err 'would overwrite the original'
+done
+
 expect_exit 0 "$PROGRAM" --help
 expect_text out usage
