@@ -75,6 +75,19 @@ fn protect(original: Original, out: cli.File) {
   }
 }
 
+// Whether the output has been seen to hold nothing that could be an original. It's missing or
+// empty, or it has a packed image's mark and can't have been the source of a pipe.
+spec fn was_seen_spare(original: Original, out: cli.File) -> Bool {
+  any io.stat(path) returned found {
+    path == out.path()
+      and if found is some(there) and there.size != 0 {
+        original.stat.kind is :file and any io.File.read_exact(file, at, _) returned start {
+          file.name == path.display() and at == 0 and start == [0x89, 'W', 'N', 'W']
+        }
+      }
+  }
+}
+
 fn save(original: Original, out: cli.File, contents: [u8]) {
   claim if succeeds {
     out.path().display() == "/dev/null" or file_changes.save_by_writer(out.path()) returned _
@@ -94,6 +107,9 @@ fn save(original: Original, out: cli.File, contents: [u8]) {
     file_changes.save_by_writer(out.path(), writer => {
       // The new file only takes the output's name if this succeeds.
       claim if succeeds { file_changes.Writer.add returned _ }
+      claim if succeeds {
+        after file_changes.Writer.add returned _ { was_seen_spare(original, out) }
+      }
 
       writer.add(contents)
       protect(original, out)  // A large image takes a while to write.

@@ -142,12 +142,63 @@ fn not_packed(out: Str) -> CommandResult {
   refused(2, "{out} isn't a packed image, so it won't be replaced")
 }
 
+fn piped(out: Str) -> CommandResult {
+  refused(2, "the input came through a pipe, so the old output {out} has to be removed first")
+}
+
 test "a listing survives when the two names are swapped" with scenarios {
   command = each("pack", "strip")
   with_tool(() => {
     expect run_command("strip table.txt -o small.img").exit_code == 0
     expect run_command("{command} small.img -o table.txt") == not_packed("table.txt")
     expect read_file_bytes("table.txt") == table_listing
+  })
+}
+
+const mark_bytes: List<u8> = [0x89, 'W', 'N', 'W']
+
+// A simulated command can't open its standard input by name, so a device stands for the pipe.
+table Source | path: Str {
+  listing    | "table.txt"
+  packed     | "full.img"
+  stream     | "/dev/stream"
+}
+
+// The file that's already at the output's name begins with some of the mark, or with a listing.
+type OldStart = mark(MarkSize) | listing
+type MarkSize = Int where 0 <= it <= 4
+
+test "-o replaces just an empty file, or a packed image that can't be the input" (
+  start: OldStart,
+  rest: List<u8>,
+  source: Source,
+  is_strip: Bool,
+  is_linked: Bool,
+) with scenarios {
+  earlier = match start {
+    :mark(size) => concat([mark_bytes[..size], rest])
+    :listing => concat([table_listing, rest])
+  }
+
+  command = if is_strip { "strip" } else { "pack" }
+  out = if is_linked { "link" } else { "old" }
+  with_tool(() => {
+    expect run_command("pack table.txt -o full.img") == CommandResult {}
+    write_file("/dev/stream", table_listing)
+    write_file("old", earlier)
+    main_host().run_function(() => file_details.make_symlink("old", "link"))
+    fresh = run_command("{command} {source.path} -o fresh")
+    expect fresh.exit_code == 0
+
+    names = main_host().run_function(() => io.list_names("."))
+    ended = run_command("{command} {source.path} -o {out}")
+    expect main_host().run_function(() => io.list_names(".")) == names
+    if earlier.is_empty() or (source != :stream and earlier.starts_with(mark_bytes)) {
+      expect ended == fresh and read_file_bytes("old") == read_file_bytes("fresh")
+    } else {
+      expect read_file_bytes("old") == earlier
+      expect ended == if source == :stream { piped(out) } else { not_packed(out) }
+    }
   })
 }
 
