@@ -5,7 +5,6 @@
 - **Is a message name that sits in a live object's slot live?** SPEC.md doesn't say. It's taken to be, since live code could load it and send it. A method too many costs bytes, and one too few breaks a game.
 - **How big may the result be?** SPEC.md gives no size for the controller, so the new size is reported, and isn't held to a limit.
 - **Should a listing have to say where it ends?** It has no end mark or checksum, so one that's cut short or mistyped may still be valid, and is then stripped as the smaller world that it describes. That falls short of rule 6. A required `end` line would catch a cut, but every existing listing would need one.
-- **Should `-o` replace a file that's already there?** It does, unless that's the input. So rule 7 can still be broken by piping the original in, as in `cat a | winnow pack /dev/stdin -o a`, or by moving it to the output's name during the final sync. Never replacing a file would close both, but the old output would have to be removed before each run.
 
 ## Rules that must always hold
 1. Every live class answers every live message with the same method as before, including inherited ones.
@@ -14,7 +13,7 @@
 4. Renumbering never changes what anything refers to, and never touches code or data.
 5. Each method that stays has a true explanation, which leads back to the controller.
 6. A damaged image is refused, and never crashes the command.
-7. My original image is never overwritten, and I never get half of a new one.
+7. `-o` never replaces a listing, nor my original, however that reached the command. I never get half of a new image: what's saved is the whole of it, byte for byte.
 
 ## Other rules
 - A class has at most one parent, and there may be several classes with none.
@@ -28,6 +27,8 @@
 - Where a method has several reasons to stay, the first that's found is given.
 - A packed image has no object labels, so its objects are shown by number, as in `@3`.
 - The report's `bytes` line compares packed sizes, even if the input was a listing.
-- `-o` replaces an existing file, unless that's the input, even if it's been moved since it was read. The image is saved before the report is printed.
+- The input is known even if it's been moved since it was read. The image is saved before the report is printed.
+- Where several refusals of `-o` apply, the first of these is given: it's the input; it can't be saved at all, as with a folder or a file that may not be written (exit 3); the input came through a pipe; it isn't a packed image.
+- An empty file may be replaced even if it can't be read.
 - `-o` refuses a pipe, a stream such as /dev/stdout, or any device but /dev/null, since it could be left with half an image.
 - An input has to be smaller than 4 GiB, since things are numbered in 32 bits.

@@ -75,6 +75,25 @@ fn protect(original: Original, out: cli.File) {
   }
 }
 
+// Any listing may be somebody's only copy, and so may any file that a pipe could have come from.
+fn protect_other_files(original: Original, out: cli.File) {
+  there = io.stat(out.path()) else return
+  if there.size == 0 { return }
+
+  if original.stat.kind is not :file {
+    message =
+      "the input came through a pipe, so the old output {out.text()} has to be removed first"
+    fail Failure { trouble: :bad_request, message }
+  }
+
+  // A file that can't be read may be anything.
+  start = io.open(out.path()).read_exact(0, packed.magic.size) catch _ { none }
+  if not (start is some(bytes) and packed.is_packed(bytes)) {
+    message = "{out.text()} isn't a packed image, so it won't be replaced"
+    fail Failure { trouble: :bad_request, message }
+  }
+}
+
 // Whether the output has been seen to hold nothing that could be an original. It's missing or
 // empty, or it has a packed image's mark and can't have been the source of a pipe.
 spec fn was_seen_spare(original: Original, out: cli.File) -> Bool {
@@ -112,7 +131,10 @@ fn save(original: Original, out: cli.File, contents: [u8]) {
       }
 
       writer.add(contents)
-      protect(original, out)  // A large image takes a while to write.
+
+      // These come last, since a large image takes a while to write.
+      protect(original, out)
+      protect_other_files(original, out)
     })
   } catch io.Error(e) {
     fail Failure { trouble: :lost_output, message: e.unquoted() }

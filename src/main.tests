@@ -156,6 +156,7 @@ test "a listing survives when the two names are swapped" with scenarios {
 }
 
 const mark_bytes: List<u8> = [0x89, 'W', 'N', 'W']
+const earlier_image: List<u8> = concat([mark_bytes, "an earlier image"])
 
 // A simulated command can't open its standard input by name, so a device stands for the pipe.
 table Source | path: Str {
@@ -202,6 +203,33 @@ test "-o replaces just an empty file, or a packed image that can't be the input"
   })
 }
 
+test "an output that can't be read is only replaced if it's empty" with scenarios {
+  with_tool(() => {
+    write_file("full", earlier_image)
+    write_file("empty", "")
+    main_host().run_function(() => {
+      file_details.chmod("full", 0o200)
+      file_details.chmod("empty", 0o200)
+    })
+
+    expect run_command("pack table.txt -o full") == not_packed("full")
+    expect read_file_bytes("full") == earlier_image
+    expect run_command("pack table.txt -o empty") == CommandResult {}
+  })
+}
+
+test "an output that can't be saved says so, whatever it holds" with scenarios {
+  source = each("table.txt", "/dev/stream")
+  with_tool(() => {
+    write_file("/dev/stream", table_listing)
+    write_file("locked.txt", table_listing)
+    write_file("folder/notes.txt", "")
+    main_host().run_function(() => file_details.chmod("locked.txt", 0o444))
+    expect run_command("pack {source} -o locked.txt") == refused(3, "locked.txt: access is denied")
+    expect run_command("pack {source} -o folder") == refused(3, "folder: it's a folder")
+  })
+}
+
 test "the original is safe if it's moved to the output's name while it's stripped" with scenarios {
   with_tool(() => {
     // By its fourth file operation, the command has the original open.
@@ -226,7 +254,7 @@ table Meddling    | out: Str {
   saves_again     | "table.txt"
 }
 
-fn meddle(meddling: Meddling) {
+fn meddle(meddling: Meddling, original: [u8]) {
   match meddling {
     :moves => io.rename("table.txt", "new")
     :moves_over => io.rename("table.txt", "old")
@@ -235,14 +263,23 @@ fn meddle(meddling: Meddling) {
       io.rename("table.txt", "aside")
       file_details.make_symlink("aside", "new")
     }
-    :saves_again => io.save("table.txt", table_listing)
+    :saves_again => io.save("table.txt", original)
   }
 }
 
 test "wherever the original goes before the new file is begun, it survives" with scenarios {
   (command, meddling, operation) = (each("pack", "strip"), each(Meddling.all), each(1..=40))
+
+  // Only its identity tells a packed original from an old output.
+  original = if each(false, true) {
+    packed.encode(listing.read(table_listing).image)
+  } else {
+    copy table_listing
+  }
+
   with_tool(() => {
-    write_file("old", "an earlier image")
+    write_file("old", earlier_image)
+    write_file("table.txt", original)
     names = main_host().run_function(() => io.list_names("."))
     (_, was_in_time) = sim.pause_at_file_operation(
       operation,
@@ -251,21 +288,21 @@ test "wherever the original goes before the new file is begun, it survives" with
       _ => main_host().run_function(() => {
         // Once there's another file, the next operation may be the rename, which nothing can stop.
         is_in_time = io.list_names(".") == names
-        if is_in_time { meddle(meddling) }
+        if is_in_time { meddle(meddling, original) }
         is_in_time
       }),
     )
 
     if operation == 1 { expect was_in_time == true }
     if operation == 40 { expect was_in_time is none }  // So no operation was left out.
-    expect ["table.txt", "new", "old", "aside"].any(name => read_file_bytes(name) == table_listing)
+    expect ["table.txt", "new", "old", "aside"].any(name => read_file_bytes(name) == original)
   })
 }
 
 test "whatever fails, the output is the old file or the new one" with scenarios {
   command = each("pack", "strip")
   with_tool(() => {
-    write_file("out", "an earlier image")
+    write_file("out", earlier_image)
     check_all_or_nothing("{command} table.txt -o out")
   })
 }

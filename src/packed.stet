@@ -22,7 +22,7 @@ import ./image { Class, ClassId, Image, Link, MessageId, Method, MethodId, Objec
 import ./rows { Rows }
 
 // No UTF-8 text begins with 0x89, so a listing can't be mistaken for a packed image.
-const magic: [u8; 4] = [0x89, 'W', 'N', 'W']
+pub const magic: [u8; 4] = [0x89, 'W', 'N', 'W']
 const version = 1
 const header_size = 5
 const checksum_size = 4
