@@ -129,6 +129,29 @@ test "a bad image is refused, and nothing is written" with scenarios {
   })
 }
 
+// Without its last lines, Bumper would seem to inherit Device's `hit`.
+const cut_listing = """
+  controller
+    creates Bumper
+    sends hit
+  class Device
+    method hit
+      code 01
+  class Bumper < Device
+
+  """
+
+test "a listing that's cut short is refused by every command" with scenarios {
+  command =
+    each("strip cut.txt -o out", "pack cut.txt -o out", "show cut.txt", "why cut.txt Device.hit")
+  with_tool(() => {
+    write_file("cut.txt", cut_listing)
+    expect run_command(command)
+      == refused(1, "cut.txt: line 7: the listing has no 'end' line and may be cut short")
+    expect read_file_bytes("out") is none
+  })
+}
+
 test "the original is never overwritten" with scenarios {
   command = each("pack", "strip")
   with_tool(() => {
