@@ -68,6 +68,12 @@ pub fn read(text: [u8]) -> World fails Mistake {
   take reader.world
 }
 
+// Rule 8: a listing that's cut at any byte is refused, or gives just what the whole one gives.
+pub proof fn is_safe_to_cut(text: [u8], size: Size) {
+  require size <= text.size <= image.max_file_size
+  claim if read(text) returns whole and read(text[..size]) returns found { identical(found, whole) }
+}
+
 fn first_pass(text: [u8]) -> Reader {
   spec lines = text.parts('\n')
   proved require declaring_words(lines) <= image.max_things

@@ -150,3 +150,33 @@ test "a listing with lone carriage returns is refused, or means what it shows" (
 
   expect found.image == source
 }
+
+const trailers: List<Text> = ["", "\n", "\r\n", "\n\n// saved on Friday", " \n// end\n"]
+
+// Fails unless the listing, cut at any byte, is refused or gives just what the whole one does.
+fn expect_safe_to_cut(text: [u8]) {
+  whole = read(text)
+  for size in 0..text.size {
+    found = read(text[..size]) catch _ { continue }
+    expect found == whole
+  }
+}
+
+test "a listing that's cut at any byte is refused, or means the same" (seed: u32) {
+  var rng = random.new(seed), source = model.random_image(seed)
+
+  // The words of a listing make good names too.
+  (source.messages[0], source.classes[0].name) = ("end", "ending")
+  text = typed(edit rng, lines_of(source), line_feeds)
+  expect_safe_to_cut(text + trailers[rng.below(trailers.size)])
+}
+
+const table_listing: Str = embed "../examples/table.txt"
+
+test "the example is safe to cut, with its objects above its classes" {
+  paragraphs = table_listing.split_text("\n\n").list()
+  objects = paragraphs.filter(paragraph => paragraph.contains("object "))
+  others = paragraphs.filter(paragraph => not paragraph.contains("object "))
+  expect objects.size == 4
+  expect_safe_to_cut("{objects.join("\n")}\n{others.join("\n")}")
+}
