@@ -4,7 +4,6 @@
 - **What does an image look like?** SPEC.md gives no format, so this project defines two: a listing that people write, and a packed image for the controller. A real controller's loader would have to follow the second.
 - **Is a message name that sits in a live object's slot live?** SPEC.md doesn't say. It's taken to be, since live code could load it and send it. A method too many costs bytes, and one too few breaks a game.
 - **How big may the result be?** SPEC.md gives no size for the controller, so the new size is reported, and isn't held to a limit.
-- **Should a listing have to say where it ends?** It has no end mark or checksum, so one that's cut short or mistyped may still be valid, and is then stripped as the smaller world that it describes. That falls short of rule 6. A required `end` line would catch a cut, but every existing listing would need one.
 
 ## Rules that must always hold
 1. Every live class answers every live message with the same method as before, including inherited ones.
@@ -14,6 +13,7 @@
 5. Each method that stays has a true explanation, which leads back to the controller.
 6. A damaged image is refused, and never crashes the command.
 7. `-o` never replaces a listing, nor my original, however that reached the command. I never get half of a new image: what's saved is the whole of it, byte for byte.
+8. A listing that's cut at any byte is either refused or gives just the image that the whole one gives.
 
 ## Other rules
 - A class has at most one parent, and there may be several classes with none.
@@ -23,6 +23,8 @@
 - `builds` takes whole names, and no patterns.
 - Messages are numbered as `messages` and `method` lines first name them, and the rest as they're first used. Naming one again doesn't move it.
 - A list such as `builds` may be empty, and then the line is ignored.
+- A missing `end` line is reported, at the file's last line, ahead of every mistake but a carriage return inside a line, which may be hiding it.
+- A comment beside `end` counts as a word, and is refused.
 - A listing with no `controller` line is refused. If it has several, their lists are joined.
 - Where a method has several reasons to stay, the first that's found is given.
 - A packed image has no object labels, so its objects are shown by number, as in `@3`.

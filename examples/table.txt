@@ -82,3 +82,5 @@ object left_bumper Bumper
 
 object lamps Lamps
   data 00 00
+
+end

@@ -117,6 +117,6 @@ test "an image survives both formats, and once stripped has nothing more to lose
 }
 
 test "a name that may be built stays, even if nothing answers it" {
-  small = stripped(listing.read("messages unused\ncontroller\nbuilds lamp_1 lamp_2").image)
+  small = stripped(listing.read("messages unused\ncontroller\nbuilds lamp_1 lamp_2\nend").image)
   expect small.messages == ["lamp_1", "lamp_2"]
 }

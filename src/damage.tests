@@ -110,7 +110,7 @@ test "a damaged packed image with a correct checksum is refused, or is usable" {
 }
 
 const odd_words: List<Text> = """
-  controller class method object messages sends builds creates calls uses code slots data < //
+  controller class method object messages sends builds creates calls uses code slots data end < //
   C0 C1 m0 m1 0 1 C0.m0 C1. . @ @0 # #new nil - f 9223372036854775808 é \u{0}
   """.words()
   .map(word => "{word}")

@@ -54,7 +54,64 @@ pub fn read(text: [u8]) -> World fails Mistake {
   claim never panics
   claim if succeeds { result.is_well_formed() }
 
-  body = text.strip_prefix("\u{feff}") else text
+  read_body(before_end(text.strip_prefix("\u{feff}") else text))
+}
+
+// Rule 8: a listing that's cut at any byte is refused, or gives just what the whole one gives.
+pub proof fn is_safe_to_cut(text: [u8], size: Size) {
+  require size <= text.size <= image.max_file_size
+  claim if read(text) returns whole and read(text[..size]) returns found { identical(found, whole) }
+
+  start = if text.starts_with("\u{feff}") { 3 } else { 0 }
+  if size >= start { cut_has_same_end(text[start..], size - start) }
+}
+
+// Returns all that's above the `end` line. This comes before any other reading, since a listing
+// that's cut short can seem to have almost any mistake.
+fn before_end(text: [u8]) -> [u8] fails Mistake {
+  from text
+  claim if succeeds { end_offset(text) is some(at) and result == text[..at] }
+
+  var end: Size? = none, at = 0, line_number = 1
+  loop {
+    invariant 0 <= at <= text.size and 1 <= line_number <= at + 1
+    invariant end_offset(text) == (end else end_offset(text[at..]).map(offset => at + offset))
+
+    (line, rest) = text[at..].cut('\n')
+
+    // An editor may show this as two lines, and the second would be lost in the first.
+    if line.trim().has('\r') {
+      problem = "there's a carriage return inside this line, which has to end with a line feed"
+      fail Mistake { line: line_number, problem }
+    }
+
+    if line.words().first() is some(keyword) and not keyword.starts_with("//") {
+      if end is not none {
+        fail Mistake { line: line_number, problem: "only comments may follow the 'end' line" }
+      }
+
+      if keyword == "end".bytes {
+        if line.words().count() > 1 {
+          fail Mistake { line: line_number, problem: "expected 'end' on a line by itself" }
+        }
+
+        end = at
+      }
+    }
+
+    if rest is none or rest == "".bytes { break }
+    at += line.size + 1
+    line_number += 1
+  }
+
+  if end is some(size) { return text[..size] }
+  fail Mistake { line: line_number, problem: "the listing has no 'end' line and may be cut short" }
+}
+
+fn read_body(body: [u8]) -> World fails Mistake {
+  proved require body.size <= image.max_file_size
+  claim if succeeds { result.is_well_formed() and has_no_false_end(body) }
+
   proof words_fit(body)
 
   var reader = first_pass(body)
@@ -68,12 +125,6 @@ pub fn read(text: [u8]) -> World fails Mistake {
   take reader.world
 }
 
-// Rule 8: a listing that's cut at any byte is refused, or gives just what the whole one gives.
-pub proof fn is_safe_to_cut(text: [u8], size: Size) {
-  require size <= text.size <= image.max_file_size
-  claim if read(text) returns whole and read(text[..size]) returns found { identical(found, whole) }
-}
-
 fn first_pass(text: [u8]) -> Reader {
   spec lines = text.parts('\n')
   proved require declaring_words(lines) <= image.max_things
@@ -83,12 +134,6 @@ fn first_pass(text: [u8]) -> Reader {
   for index, line in text.split('\n') {
     invariant _rest.remaining() == lines[index..]
     invariant reader.has_declared(lines[..index])
-
-    // An editor may show this as two lines, and the second would be lost in the first.
-    if line.trim().has('\r') {
-      problem = "there's a carriage return inside this line, which has to end with a line feed"
-      fail Mistake { line: index + 1, problem }
-    }
 
     if split_words(line, edit words) {
       reader.line = index + 1
@@ -103,13 +148,14 @@ fn Reader.second_pass(edit self, text: [u8]) {
   spec lines = text.parts('\n')
   proved require declaring_words(lines) + filling_words(lines) <= image.max_things
   proved require @has_declared(lines)
-  claim if succeeds { @world.is_well_formed() }
+  claim if succeeds { @world.is_well_formed() and has_no_false_end(text) }
 
   var words = List<[u8]>()
   for index, line in text.split('\n') {
     invariant _rest.remaining() == lines[index..]
     invariant @name_count() <= declaring_words(lines) + filling_words(lines[..index])
     invariant @has_begun(count_of(lines[..index], "method"), count_of(lines[..index], "object"))
+    invariant every done in lines[..index] { not keyword_of(done).starts_with("end") }
 
     if split_words(line, edit words) {
       @line = index + 1
@@ -240,6 +286,7 @@ fn Reader.fill(edit self, keyword: [u8], words: [[u8]]) {
   proved require keyword != "object".bytes or words.size == 2
   proved require @has_begun(@methods_begun(), @world.image.objects.size)
   claim if succeeds { @name_count() <= (old self).name_count() + allowance }
+  claim if succeeds { not keyword.starts_with("end") }
   claim if succeeds {
     @has_begun(
       (old self).methods_begun() + Int(keyword == "method".bytes),

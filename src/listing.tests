@@ -19,6 +19,7 @@ const sample = """
     slots @b -5 nil #off
   object b B
     data 2a
+  end
   """
 
 fn problem(text: Str) -> Text {
@@ -42,7 +43,7 @@ test "every kind of line is read" {
 }
 
 test "messages are numbered as they're first declared, and then as they're first used" {
-  text = "controller\nsends used\nmessages first\nclass A\nmethod own\nmessages last own first"
+  text = "controller\nsends used\nmessages first\nclass A\nmethod own\nmessages last own first\nend"
   expect read(text).image.messages == ["first", "own", "last", "used"]
 }
 
@@ -52,7 +53,7 @@ test "a listing from Windows reads the same" {
 
 test "a carriage return doesn't hide the line after it" {
   first = each("sends m", "// a comment")
-  expect problem("class A\ncontroller\n{first}\rcreates A")
+  expect problem("class A\ncontroller\n{first}\rcreates A\nend")
     == "line 3: there's a carriage return inside this line, which has to end with a line feed"
 }
 
@@ -88,13 +89,53 @@ test "a mistake is reported with its line" {
       "line 3: '9223372036854775808' isn't nil, a 64-bit integer, an @object or a #message",
     ),
   ] {
-    expect problem(text) == expected
+    expect problem("{text}\nend") == expected
+  }
+}
+
+const no_end = "the listing has no 'end' line and may be cut short"
+
+test "a missing end is reported ahead of any mistake that a cut could make" {
+  for (text, line) in [
+    ("", 1),
+    ("class A\n", 1),
+    ("controller\nen", 2),
+    ("controller\nending", 2),
+    ("controller\nsends end\n// end\n\n", 4),
+    ("controller\ncreates Ghost\n", 2),
+    ("controller\nclass Device\nclass Bumper < Dev", 3),
+    ("controller\nclass A\nmethod m\ncode 1", 4),
+  ] {
+    expect problem(text) == "line {line}: {no_end}"
+  }
+}
+
+test "end may be indented, and followed by blank lines and comments" {
+  last = each("end", "\t end \r\n", "end\n\n  \n// class A\n  //", "end\r\n\r\n// end")
+  expect read("controller\n{last}").image == Image {}
+}
+
+test "anything else at or after the end is refused with its line" {
+  for (last, expected) in [
+    ("end now", "line 2: expected 'end' on a line by itself"),
+    ("end // here", "line 2: expected 'end' on a line by itself"),
+    ("end end\nend", "line 2: expected 'end' on a line by itself"),
+    ("the end\nend", "line 2: no line begins with 'the'"),
+    ("end\nend", "line 3: only comments may follow the 'end' line"),
+    ("end\n/", "line 3: only comments may follow the 'end' line"),
+    ("creates A\nend\n\n// more\nclass A\nend", "line 6: only comments may follow the 'end' line"),
+    (
+      "end\n// more\rclass A",
+      "line 3: there's a carriage return inside this line, which has to end with a line feed",
+    ),
+  ] {
+    expect problem("controller\n{last}") == expected
   }
 }
 
 test "a file that's one long word gets a short message" {
   start = "x".repeat(40)
-  expect problem("x".repeat(5000)) == "line 1: no line begins with '{start}...'"
+  expect problem("x".repeat(5000) + "\nend") == "line 1: no line begins with '{start}...'"
 }
 
 // The lines that `show` prints, without the blank ones.

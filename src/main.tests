@@ -118,7 +118,7 @@ test "what show prints packs to the same bytes" with scenarios {
 
 test "a bad image is refused, and nothing is written" with scenarios {
   with_tool(() => {
-    write_file("bad.txt", "controller\n  creates Ghost\n")
+    write_file("bad.txt", "controller\n  creates Ghost\nend\n")
     expect run_command("pack bad.txt -o out")
       == refused(1, "bad.txt: line 2: there's no class Ghost")
     write_file("bad.img", [0x89, 'W', 'N', 'W', 1, 0, 0, 0, 0, 0])
@@ -395,7 +395,7 @@ fn wordy_image() -> image.Image {
     rest.add("class C{i} < Long\nobject {i} Long\n")
   }
 
-  text.add("method m0\n{rest}slots{" #long".repeat(4000)}\ncontroller\ncalls Long.m4000")
+  text.add("method m0\n{rest}slots{" #long".repeat(4000)}\ncontroller\ncalls Long.m4000\nend")
   var source = listing.read(text).image
   source.messages[0] = "m".repeat(5000)
   source.classes[0].name = "C".repeat(5000)

@@ -2,7 +2,7 @@ import ./listing
 import ./model
 
 fn live_methods(text: Str) -> Text {
-  source = listing.read(text).image
+  source = listing.read("{text}\nend").image
   marks = mark(source)
   var names = List<Text>()
   for id: MethodId, _ in source.methods {

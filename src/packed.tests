@@ -24,6 +24,7 @@ test "the format, worked by hand" {
       builds m
       calls A.m
       uses b
+    end
     """).image
   expected = sealed(concat([
     [1, 2, 1, 1],  // the totals
@@ -45,7 +46,7 @@ test "decoding undoes encoding" {
 }
 
 test "any number survives in a slot" (number: Int) {
-  source = listing.read("controller\nclass A\nobject a A\nslots {number}").image
+  source = listing.read("controller\nclass A\nobject a A\nslots {number}\nend").image
   expect decode(encode(source)).slots.row(0) == [:number(number)]
 }
 

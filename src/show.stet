@@ -30,6 +30,8 @@ pub fn listing<E>(world: World, add: fn(Str) fails E) {
     for slots in source.slots.row(Int(id)).chunks(8) { add(slots_line(world, slots)) }
     for data in source.data.row(Int(id)).chunks(32) { add("  data {codec.hex(data)}\n") }
   }
+
+  add("\nend\n")
 }
 
 fn link_text(world: World, link: Link) -> Text {

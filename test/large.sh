@@ -8,7 +8,7 @@ n=${SIZE:-200000}
 # result has to be just what packing the other lines gives, so every reference still means the same.
 # It also checks a line of the summary, and that a second strip changes nothing.
 check() {
-  cat > marked.txt
+  { cat; echo end; } > marked.txt
   sed 's/^-//' marked.txt > world.txt
   grep -v '^-' marked.txt > expected.txt
   "$PROGRAM" strip world.txt -o small.img --dropped > report

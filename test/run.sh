@@ -18,7 +18,7 @@ expect_text() {
   grep -qF -- "$2" "$1" || { echo "expected '$2' in $1, but got: $(cat "$1")"; exit 1; }
 }
 
-printf 'controller\n creates A\n sends m\nclass A\n method m\n method unused\n' > in.txt
+printf 'controller\n creates A\n sends m\nclass A\n method m\n method unused\nend\n' > in.txt
 expect_exit 0 "$PROGRAM" pack in.txt -o full.img
 expect_exit 0 "$PROGRAM" show full.img
 expect_text out 'method unused'
