@@ -152,6 +152,79 @@ test "a listing that's cut short is refused by every command" with scenarios {
   })
 }
 
+const whole_listing = cut_listing + "  method hit\n    code 02 03\nend\n"
+
+test "a small listing is stripped over an empty file, and packed over that" with scenarios {
+  with_tool(() => {
+    write_file("table.txt", whole_listing)
+    write_file("small.img", "")
+    expect run_command("strip table.txt -o small.img") == CommandResult {
+      stdout: """
+        kept Bumper.hit (1 -> 0): the controller sends #hit, and the controller creates Bumper
+        methods   2 -> 1
+        classes   2 -> 2
+        objects   0 -> 0
+        messages  1 -> 1
+        bytes     47 -> 43
+
+        """,
+    }
+
+    expect run_command("pack table.txt -o small.img") == CommandResult {}
+    expect run_command("show small.img").stdout == """
+      messages hit
+
+      controller
+        creates Bumper
+        sends hit
+
+      class Device
+        method hit
+          code 01
+
+      class Bumper < Device
+        method hit
+          code 0203
+
+      end
+
+      """
+  })
+}
+
+test "a class after the end is refused with its line" with scenarios {
+  with_tool(() => {
+    write_file("more.txt", whole_listing + "// one more\nclass Magnet < Device\nend\n")
+    expect run_command("show more.txt")
+      == refused(1, "more.txt: line 12: only comments may follow the 'end' line")
+  })
+}
+
+test "end is still a good name" with scenarios {
+  with_tool(() => {
+    write_file(
+      "ends.txt",
+      "controller\r\n  uses end\r\n  sends end\r\nclass end\r\n  method end\r\n"
+        + "object end end\r\n  end\r\n\r\n// saved on Friday",
+    )
+    expect run_command("show ends.txt").stdout == """
+      messages end
+
+      controller
+        uses end
+        sends end
+
+      class end
+        method end
+
+      object end end
+
+      end
+
+      """
+  })
+}
+
 test "the original is never overwritten" with scenarios {
   command = each("pack", "strip")
   with_tool(() => {
