@@ -1,9 +1,7 @@
 # Notes
 
 ## Open questions
-- **What does an image look like?** SPEC.md gives no format, so this project defines two: a listing that people write, and a packed image for the controller. A real controller's loader would have to follow the second.
-- **Is a message name that sits in a live object's slot live?** SPEC.md doesn't say. It's taken to be, since live code could load it and send it. A method too many costs bytes, and one too few breaks a game.
-- **How big may the result be?** SPEC.md gives no size for the controller, so the new size is reported, and isn't held to a limit.
+None.
 
 ## Rules that must always hold
 1. Every live class answers every live message with the same method as before, including inherited ones.
@@ -16,6 +14,9 @@
 8. A listing that's cut at any byte is either refused or gives just the image that the whole one gives.
 
 ## Other rules
+- An image has two forms: a listing that people write, and a packed image, which the controller's loader has to follow.
+- A message name in a live object's slot is live, since live code could load it and send it.
+- The new size is reported, and isn't held to a limit.
 - A class has at most one parent, and there may be several classes with none.
 - A live message that a live class doesn't understand isn't an error, and has no fallback. If the controller has a handler for that, it has to list it under `sends`.
 - `calls` names the class that defines the method, and not one that inherits it. It makes neither that class nor that message live.
