@@ -80,7 +80,6 @@ pub fn Dispatch.new_answers(edit self, source: ProofOnly<Image>, class: ClassId)
     if receives(source, Int(class), Int(method)) { @returned.has(method) }
   }
 
-  proof unfold lists_answers(source, @families.items, @nodes)
   leaf = @families.items.size + @families[class].start
   var node = leaf, found = List<MethodId>()
   while node > 0 and not @is_handed_out[node] {

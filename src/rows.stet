@@ -146,6 +146,8 @@ pub fn Grouping.start_placing<T: Plain>(edit self, blank: T) {
   var total: Size = 0
   for row in 0..@ends.size {
     invariant total == start_of(@entries, @given, row)
+
+    // The rows that are still to come hold their sizes.
     invariant every left in row..@ends.size { @ends[left] == items_in(@entries, @given, left).size }
 
     proof rows_are_apart(@entries, @given, row, row + 1)

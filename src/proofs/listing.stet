@@ -69,7 +69,7 @@ proof fn words_fit(text: [u8]) {
 
   decreases text.size
 
-  if text.find('\n') is some(at) { words_fit(text[at + 1..]) } else { parts_one(text, '\n') }
+  if text.find('\n') is some(at) { words_fit(text[at + 1..]) }
 }
 
 // Where the first `end` line begins.
