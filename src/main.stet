@@ -226,6 +226,9 @@ fn main() -> u8 {
     }
   }
 
+  // A save is told truly whether the input is an ordinary file.
+  claim before save(original, _, _) { last io.File.stat returned found and found == original.stat }
+
   // Rule 6: no file, however damaged, crashes a command.
   claim never panics
 
