@@ -4,19 +4,26 @@
 None.
 
 ## Rules that must always hold
-1. Every live class answers every live message with the same method as before, including inherited ones.
+1. Every live class answers every live message with the same method as before, including inherited ones, or with that method's stub if its feature is left out.
 2. A method stays only if a live object could receive it and live code could ask for it, or if live code calls it explicitly. So one that's overridden for all live receivers goes, unless it's called.
 3. Every name that live code says it may build at run time stays, with its spelling and its methods.
 4. Renumbering never changes what anything refers to, and never touches code or data.
 5. Each method that stays has a true explanation, which leads back to the controller.
 6. A damaged image is refused, and never crashes the command.
 7. `-o` never replaces a listing, nor my original, however that reached the command. I never get half of a new image: what's saved is the whole of it, byte for byte.
-8. A listing that's cut at any byte is either refused or gives just the image that the whole one gives.
+8. A listing or a features file that's cut at any byte is either refused or gives just what the whole one gives.
+9. A saved image is never over `--limit`, and no feature is left out that could go back alone and still fit.
+10. Only a left-out feature's methods are altered. Each becomes a stub, with the given code and an empty list, and rules 2 to 5 apply as if it had always been one.
 
 ## Other rules
 - An image has two forms: a listing that people write, and a packed image, which the controller's loader has to follow.
 - A message name in a live object's slot is live, since live code could load it and send it.
-- The new size is reported, and isn't held to a limit.
+- The new size is reported, and is only held to a limit if `--limit` gives one.
+- A limit is written in decimal digits alone, with no sign, and may be as large as you like.
+- If the image is too large with every feature left out, nothing fits, even if large stubs mean that some other choice would.
+- `strip` and `why` give the first of these: a bad command line; an image that can't be read or has a mistake; the same for the features file; a method that `why` can't find; nothing fits; a refusal of `-o`.
+- A feature with no stub is reported at its `feature` line, and a repeated method or name at the repeat.
+- A features file may come through a pipe, and that doesn't stop `-o` from replacing an old output. `-o` won't replace the features file, since it isn't a packed image.
 - A class has at most one parent, and there may be several classes with none.
 - A live message that a live class doesn't understand isn't an error, and has no fallback. If the controller has a handler for that, it has to list it under `sends`.
 - `calls` names the class that defines the method, and not one that inherits it. It makes neither that class nor that message live.
@@ -34,4 +41,4 @@ None.
 - Where several refusals of `-o` apply, the first of these is given: it's the input; it can't be saved at all, as with a folder or a file that may not be written (exit 3); the input came through a pipe; it isn't a packed image.
 - An empty file may be replaced even if it can't be read.
 - `-o` refuses a pipe, a stream such as /dev/stdout, or any device but /dev/null, since it could be left with half an image.
-- An input has to be smaller than 4 GiB, since things are numbered in 32 bits.
+- An input has to be smaller than 4 GiB, since things are numbered in 32 bits. A features file is read as any input is.
