@@ -4,6 +4,7 @@ import file_changes
 import io
 import system
 import ./explain
+import ./fit { Limit }
 import ./image { World }
 import ./listing
 import ./mark
@@ -14,10 +15,10 @@ import ./strip { Stripped }
 // Strips a saved object world down to what can run. An image may be a listing or a packed image.
 type Command =
   // write a packed image of what's live, and say why each method stayed
-  | strip(image: cli.File, Strip)
-  | why(image: cli.File, method: Text)  // trace one CLASS.METHOD back to the controller
-  | pack(image: cli.File, Pack)         // write a packed image, with nothing dropped
-  | show(image: cli.File)               // print an image as a listing
+  | strip(image: cli.File, Strip, Fitting)
+  | why(image: cli.File, method: Text, Fitting)  // trace one CLASS.METHOD back to the controller
+  | pack(image: cli.File, Pack)                  // write a packed image, with nothing dropped
+  | show(image: cli.File)                        // print an image as a listing
 
 data Strip {
   out: cli.File,  // where to write the stripped image
@@ -28,14 +29,20 @@ data Pack {
   out: cli.File,  // where to write the packed image
 }
 
+data Fitting {
+  limit: Limit?,  // the most that the stripped image may have
+}
+
 Command is cli.Cli
 Strip is cli.Cli { out as "-o --out FILE" }
 Pack is cli.Cli { out as "-o --out FILE" }
+Fitting is cli.Cli { limit as "--limit BYTES" }
 
 table Trouble | exit_code: u8 {
   bad_image   | 1
   bad_request | 2
   lost_output | 3
+  too_large   | 4
 }
 
 type Failure { trouble: Trouble, message: Text }
@@ -147,7 +154,14 @@ fn print(write: fn(fn([u8]) fails io.Error) fails io.Error) {
   }
 }
 
-fn save_stripped(file: cli.File, options: Strip) {
+fn check_fit(original: Original, limit: Limit?) {
+  fit.check(original.world.image, limit) catch e {
+    message = "{original.file.text()} strips to {e.size} bytes, and the limit is {e.limit}"
+    fail Failure { trouble: :too_large, message }
+  }
+}
+
+fn save_stripped(file: cli.File, options: Strip, fitting: Fitting) {
   // Success means that it's saved, and what's saved is the result of stripping what was read.
   claim if succeeds { save(out: options.out) returned _ }
   claim before save(_, _, saved) {
@@ -161,6 +175,7 @@ fn save_stripped(file: cli.File, options: Strip) {
   }
 
   original = load(file)
+  check_fit(original, fitting.limit)
   world = original.world
   Stripped { marks, plan, small } = strip.strip(world.image)
   contents = packed.encode(small)
@@ -187,19 +202,21 @@ fn save_packed(file: cli.File, options: Pack) {
   save(original, options.out, packed.encode(original.world.image))
 }
 
-fn why(file: cli.File, name: Str) {
-  world = load(file).world
+fn why(file: cli.File, name: Str, fitting: Fitting) {
+  original = load(file)
+  world = original.world
   id = world.image.find_method(name)
     else fail Failure { trouble: :bad_request, message: "{file.text()} has no method {name}" }
 
+  check_fit(original, fitting.limit)
   marks = mark.mark(world.image)
   print(add => explain.why(world, marks, id, line => add(line)))
 }
 
 fn run(command: Command) {
   match command {
-    :strip(file, options) => save_stripped(file, options)
-    :why(file, method) => why(file, method)
+    :strip(file, options, fitting) => save_stripped(file, options, fitting)
+    :why(file, method, fitting) => why(file, method, fitting)
     :pack(file, options) => save_packed(file, options)
     :show(file) => {
       world = load(file).world
