@@ -54,7 +54,7 @@ pub fn read(text: [u8]) -> World fails Mistake {
   claim never panics
   claim if succeeds { result.is_well_formed() }
 
-  read_body(before_end(text.strip_prefix("\u{feff}") else text))
+  read_body(before_end(text.strip_prefix("\u{feff}") else text, "listing"))
 }
 
 // Rule 8: a listing that's cut at any byte is refused, or gives just what the whole one gives.
@@ -67,8 +67,8 @@ pub proof fn is_safe_to_cut(text: [u8], size: Size) {
 }
 
 // Returns all that's above the `end` line. This comes before any other reading, since a listing
-// that's cut short can seem to have almost any mistake.
-fn before_end(text: [u8]) -> [u8] fails Mistake {
+// that's cut short can seem to have almost any mistake. `noun` is what a message calls the file.
+pub fn before_end(text: [u8], noun: Str) -> [u8] fails Mistake {
   from text
   claim if succeeds { end_offset(text) is some(at) and result == text[..at] }
 
@@ -105,7 +105,7 @@ fn before_end(text: [u8]) -> [u8] fails Mistake {
   }
 
   if end is some(size) { return text[..size] }
-  fail Mistake { line: line_number, problem: "the listing has no 'end' line and may be cut short" }
+  fail Mistake { line: line_number, problem: "the {noun} has no 'end' line and may be cut short" }
 }
 
 fn read_body(body: [u8]) -> World fails Mistake {
@@ -167,7 +167,7 @@ fn Reader.second_pass(edit self, text: [u8]) {
 }
 
 // Puts a line's words in `words`, and returns false if it's blank or a comment.
-fn split_words(line: [u8], edit words: List<[u8]>) -> Bool {
+pub fn split_words(line: [u8], edit words: List<[u8]>) -> Bool {
   from line
   claim words == line.word_list()
   claim result == (words.size > 0 and not words[0].starts_with("//"))
@@ -180,18 +180,26 @@ fn split_words(line: [u8], edit words: List<[u8]>) -> Bool {
 const max_quoted_bytes = 40
 
 // A file that isn't a listing at all may be one enormous word, so a message shows just its start.
-fn quoted(word: [u8]) -> Text {
+pub fn quoted(word: [u8]) -> Text {
   ellipsis = if word.size > max_quoted_bytes { "..." } else { "" }
   "'{word.first_items(max_quoted_bytes).utf8_lossy()}{ellipsis}'"
 }
 
 fn Reader.mistake(self, take problem: Text) -> Mistake { Mistake { line: @line, problem } }
 
-fn Reader.name(self, word: [u8]) -> Str {
+pub fn read_name(line: Int, word: [u8]) -> Str {
   from word
 
   if image.is_name(word) and word.utf8() is some(name) { return name }
-  fail @mistake("{quoted(word)} isn't a name, which has only letters, digits, _ and :")
+  fail Mistake {
+    line,
+    problem: "{quoted(word)} isn't a name, which has only letters, digits, _ and :",
+  }
+}
+
+pub fn read_hex(line: Int, word: [u8]) -> List<u8> {
+  codec.from_hex(word)
+    else fail Mistake { line, problem: "{quoted(word)} isn't pairs of hex digits" }
 }
 
 // The first pass.
@@ -229,12 +237,12 @@ fn Reader.declare_class(edit self, words: [[u8]]) {
     fail @mistake("expected 'class NAME' or 'class NAME < PARENT'")
   }
 
-  name = @name(words[0])
+  name = read_name(@line, words[0])
   if @classes.has(name) { fail @mistake("class {name} is declared twice") }
 
   var parent: ClassId? = none
   if has_parent {
-    parent_name = @name(words[2])
+    parent_name = read_name(@line, words[2])
     parent = @classes.get(parent_name)
     if parent is none {
       fail @mistake("class {parent_name} has to be declared before {name}")
@@ -273,7 +281,7 @@ fn Reader.declare_object(edit self, words: [[u8]]) {
   }
 
   [word, _] = words else fail @mistake("expected 'object LABEL CLASS'")
-  label = @name(word)
+  label = read_name(@line, word)
   id = ObjectId(@world.labels.size)
   if @objects.get_or_insert(label, id) != id { fail @mistake("object {label} is declared twice") }
   @world.labels.push(label)
@@ -313,7 +321,7 @@ fn Reader.fill(edit self, keyword: [u8], words: [[u8]]) {
     "uses" => for word in words { @add_link(:uses(@object(word))) }
     "code" => {
       if @section != :method { fail @mistake("only a method has code") }
-      for word in words { @world.image.code.extend(@hex(word)) }
+      for word in words { @world.image.code.extend(read_hex(@line, word)) }
     }
     "slots" => {
       if @section != :object { fail @mistake("only an object has slots") }
@@ -321,7 +329,7 @@ fn Reader.fill(edit self, keyword: [u8], words: [[u8]]) {
     }
     "data" => {
       if @section != :object { fail @mistake("only an object has data") }
-      for word in words { @world.image.data.extend(@hex(word)) }
+      for word in words { @world.image.data.extend(read_hex(@line, word)) }
     }
     else => fail @mistake("no line begins with {quoted(keyword)}")
   }
@@ -357,7 +365,7 @@ fn Reader.message(edit self, word: [u8]) -> MessageId {
   claim if succeeds { Int(result) < @world.image.messages.size }
   claim 0 <= @world.image.messages.size - old @world.image.messages.size <= 1
 
-  name = @name(word)
+  name = read_name(@line, word)
   next = MessageId(@messages.size)
   id = @messages.get_or_insert(name, next)
   if id == next { @world.image.messages.push(name) }
@@ -365,12 +373,12 @@ fn Reader.message(edit self, word: [u8]) -> MessageId {
 }
 
 fn Reader.class(self, word: [u8]) -> ClassId {
-  name = @name(word)
+  name = read_name(@line, word)
   @classes.get(name) else fail @mistake("there's no class {name}")
 }
 
 fn Reader.object(self, word: [u8]) -> ObjectId {
-  label = @name(word)
+  label = read_name(@line, word)
   @objects.get(label) else fail @mistake("there's no object {label}")
 }
 
@@ -379,7 +387,7 @@ fn Reader.method(self, word: [u8]) -> MethodId {
     word.cut('.') else fail @mistake("expected CLASS.METHOD, and not {quoted(word)}")
 
   owner = @class(class_word)
-  name = @name(message_word)
+  name = read_name(@line, message_word)
   if @messages.get(name) is some(message) and @methods.get((owner, message)) is some(id) {
     return id
   }
@@ -397,8 +405,4 @@ fn Reader.slot(edit self, word: [u8]) -> Slot {
   if word == "nil".bytes { return :nil }
   if word.to_int() is some(number) { return :number(number) }
   fail @mistake("{quoted(word)} isn't nil, a 64-bit integer, an @object or a #message")
-}
-
-fn Reader.hex(self, word: [u8]) -> List<u8> {
-  codec.from_hex(word) else fail @mistake("{quoted(word)} isn't pairs of hex digits")
 }
