@@ -1,0 +1,114 @@
+// Reads a features file, which names what can be spared. README.md has its lines.
+import ./image { ClassId, Image, MessageId, Method, MethodId }
+import ./listing { Mistake, quoted, read_hex, read_name }
+
+// What replaces a method if its feature is left out.
+pub data Stub { feature: Size, code: List<u8> }
+
+// A feature's number is its position in `names`, which has the most wanted first.
+pub type Features {
+  pub readonly names: List<Text> = [],
+  pub readonly stubs: Map<MethodId, Stub> = Map(),
+}
+  claim every _, stub in @stubs { stub.feature < @names.size }
+
+pub fn Features.new() -> Features { Features {} }
+
+pub fn read(text: [u8], source: Image) -> Features fails Mistake {
+  proved require source.is_well_formed()
+  claim never panics
+
+  read_body(listing.before_end(text.strip_prefix("\u{feff}") else text, "features file"), source)
+}
+
+fn read_body(body: [u8], source: Image) -> Features fails Mistake {
+  proved require source.is_well_formed()
+
+  directory = Directory(source)
+  var reader = Reader {}, words = List<[u8]>()
+  for index, line in body.split('\n') {
+    if not listing.split_words(line, edit words) { continue }
+    match words[0].utf8() else "" {
+      "feature" => reader.add_feature(index + 1, words[1..])
+      "stub" => reader.add_stub(index + 1, words[1..], directory)
+      else => fail Mistake { line: index + 1, problem: "no line begins with {quoted(words[0])}" }
+    }
+  }
+
+  reader.end_feature()
+  take reader.features
+}
+
+type Reader {
+  features: Features = Features {},
+  taken: Set<Text> = Set(),
+  bare_line: Int? = none,  // the latest feature's line, until it has a stub
+}
+
+fn Reader.add_feature(edit self, line: Int, words: [[u8]]) {
+  @end_feature()
+  [word] = words else fail Mistake { line, problem: "expected 'feature NAME'" }
+  name = read_name(line, word)
+  if not @taken.add(name) {
+    fail Mistake { line, problem: "feature {name} is declared twice" }
+  }
+
+  @features.names.push(name)
+  @bare_line = line
+}
+
+fn Reader.end_feature(self) {
+  if @bare_line is some(line) { fail Mistake { line, problem: "this feature has no stub" } }
+}
+
+fn Reader.add_stub(edit self, line: Int, words: [[u8]], directory: Directory) {
+  if @features.names.is_empty() {
+    fail Mistake { line, problem: "a stub has to follow its feature" }
+  }
+
+  if words.size < 2 {
+    fail Mistake { line, problem: "expected 'stub CLASS.METHOD' and its code" }
+  }
+
+  id = directory.method(line, words[0])
+  if @features.stubs.has(id) {
+    fail Mistake { line, problem: "method {words[0].utf8_lossy()} has a stub already" }
+  }
+
+  var code = List<u8>()
+  for word in words[1..] { code.extend(read_hex(line, word)) }
+  @features.stubs[id] = Stub { feature: @features.names.size - 1, code }
+  @bare_line = none
+}
+
+// Finds methods by name. `Image.find_method` would search the whole image for each stub.
+type Directory {
+  classes: Map<Text, ClassId> = Map(),
+  messages: Map<Text, MessageId> = Map(),
+  methods: Map<Method, MethodId> = Map(),
+}
+
+fn Directory.new(source: Image) -> Directory {
+  proved require source.is_well_formed()
+
+  var directory = Directory {}
+  for id: ClassId, class in source.classes { directory.classes[class.name] = id }
+  for id: MessageId, name in source.messages { directory.messages[name] = id }
+  for id: MethodId, method in source.methods { directory.methods[method] = id }
+  directory
+}
+
+fn Directory.method(self, line: Int, word: [u8]) -> MethodId {
+  (class_word, some(message_word)) = word.cut('.')
+    else fail Mistake { line, problem: "expected CLASS.METHOD, and not {quoted(word)}" }
+
+  class_name = read_name(line, class_word)
+  owner = @classes.get(class_name)
+    else fail Mistake { line, problem: "there's no class {class_name}" }
+  name = read_name(line, message_word)
+  if @messages.get(name) is some(message) and @methods.get(Method { owner, message }) is some(id) {
+    return id
+  }
+
+  fail Mistake { line, problem: "class {class_name} has no method {name} of its own" }
+}
