@@ -1,7 +1,9 @@
 // Generated worlds, and a slow, plain reading of SPEC.md to compare the real code with. It uses the
 // image's types, and none of the code that it judges.
+import codec
 import random { Rng }
 import ./image { Class, ClassId, Image, Link, MessageId, Method, MethodId, Object, ObjectId, Slot }
+import ./rows { Rows }
 
 // The most that a world has of each thing. `links` is for each method, and `slots` for each object.
 data Scale { messages: Int, classes: Int, objects: Int, links: Int, slots: Int, roots: Int }
@@ -144,6 +146,57 @@ pub fn live_in(source: Image) -> Live {
 
     if live == before { return live }
   }
+}
+
+// A feature is the code of each of its stubs. The first is called f0, the next f1, and so on.
+pub type Feature = Map<MethodId, List<u8>>
+
+// Most stubs are for live methods. They may be smaller or larger than what they replace.
+pub fn random_features(seed: Int, source: Image) -> List<Feature> {
+  var rng = random.new(seed + 1), features = List.filled(6, Feature())
+  live = live_in(source)
+  for id: MethodId, _ in source.methods {
+    if not rng.chance(if live.methods.has(id) { 0.6 } else { 0.1 }) { continue }
+    (at, size) = (rng.below(features.size), 1 + rng.below([2, 2, 20, 200][rng.below(4)]))
+    features[at][id] = rng.bytes(size)
+  }
+
+  features.filter(feature => feature.size > 0)
+}
+
+pub fn features_file(source: Image, features: [Feature]) -> Text {
+  var text = ""
+  for index, feature in features {
+    text.add("feature f{index}\n")
+    for id, code in feature {
+      text.add("stub {source.method_name(id)} {codec.hex(code)}\n")
+    }
+  }
+
+  text + "end"
+}
+
+// The image as it would be if the left-out features' methods had always been stubs.
+pub fn stubbed(source: Image, features: [Feature], left_out: [Bool]) -> Image {
+  var bodies = List.filled_by(
+    source.methods.size,
+    index => (copy source.links.row(index), copy source.code.row(index)),
+  )
+  for index, feature in features {
+    for id, code in feature {
+      if left_out[index] { bodies[Int(id)] = ([], code) }
+    }
+  }
+
+  var made = Image { ..source, links: Rows(), code: Rows() }
+  for (links, code) in bodies {
+    made.links.extend(links)
+    made.links.end_row()
+    made.code.extend(code)
+    made.code.end_row()
+  }
+
+  made
 }
 
 test "some generated worlds keep hundreds of each thing, and drop some of each too" {
