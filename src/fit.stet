@@ -1,7 +1,9 @@
-// Fits a stripped image into the controller.
+// Fits a stripped image into the controller, by choosing which features to leave out.
+import ./features { Features }
 import ./image { Image }
 import ./packed
 import ./strip
+import ./stubs { with_stubs }
 
 // The most bytes that the stripped image may have.
 pub data Limit { bytes: Size }
@@ -17,12 +19,60 @@ pub Limit is FromText {
   fn read(text: Str) -> Limit? { Limit { bytes: try text.parse_size_clamped() } }
 }
 
+// `size` is with every feature left out.
 pub data TooLarge { size: Size, limit: Limit }
 
-pub fn check(source: Image, limit: Limit?) fails TooLarge {
+// Returns a flag for each feature, which is set if it's left out.
+pub fn choose(source: Image, spare: Features, limit: Limit?) -> List<Bool> fails TooLarge {
   proved require source.is_well_formed()
 
-  most = limit else return
-  size = packed.encode(strip.strip(source).small).size
+  var left_out = List.filled(spare.names.size, false)
+  most = limit else return left_out
+  if size_of(source, spare, left_out) <= most.bytes { return left_out }
+
+  left_out.fill(true)
+  size = size_of(source, spare, left_out)
   if size > most.bytes { fail TooLarge { size, limit: most } }
+
+  // A stub may be larger than what it replaces, so one feature may make room for an earlier one.
+  while earliest_that_fits(source, spare, left_out, most) is some(feature) {
+    left_out[feature] = false
+  }
+
+  left_out
+}
+
+fn earliest_that_fits(source: Image, spare: Features, left_out: [Bool], limit: Limit) -> Size? {
+  proved require source.is_well_formed() and left_out.size == spare.names.size
+
+  for feature, is_out in left_out {
+    if is_out and size_if_reversed(source, spare, left_out, feature) <= limit.bytes {
+      return feature
+    }
+  }
+
+  none
+}
+
+// The size of the stripped image if the choice for this one feature went the other way.
+pub fn size_if_reversed(source: Image, spare: Features, left_out: [Bool], feature: Size) -> Size {
+  proved require source.is_well_formed() and feature < left_out.size == spare.names.size
+
+  var other = copy left_out
+  other[feature] = not left_out[feature]
+  size_of(source, spare, other)
+}
+
+// Features share things, and a number's size depends on all that stays, so this packs the image.
+fn size_of(source: Image, spare: Features, left_out: [Bool]) -> Size {
+  proved require source.is_well_formed() and left_out.size == spare.names.size
+
+  if not left_out.has(true) { return stripped_size(source) }
+  stripped_size(with_stubs(source, spare, left_out))
+}
+
+fn stripped_size(source: Image) -> Size {
+  proved require source.is_well_formed()
+
+  packed.encode(strip.strip(source).small).size
 }

@@ -4,6 +4,7 @@ import file_changes
 import io
 import system
 import ./explain
+import ./features { Features }
 import ./fit { Limit }
 import ./image { World }
 import ./listing
@@ -155,7 +156,7 @@ fn print(write: fn(fn([u8]) fails io.Error) fails io.Error) {
 }
 
 fn check_fit(original: Original, limit: Limit?) {
-  fit.check(original.world.image, limit) catch e {
+  _ = fit.choose(original.world.image, Features(), limit) catch e {
     message = "{original.file.text()} strips to {e.size} bytes, and the limit is {e.limit}"
     fail Failure { trouble: :too_large, message }
   }

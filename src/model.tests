@@ -199,6 +199,25 @@ pub fn stubbed(source: Image, features: [Feature], left_out: [Bool]) -> Image {
   made
 }
 
+// Says which features are left out, given the size that each choice has, or none if nothing fits.
+pub fn left_out_of(count: Int, limit: Int, size_of: fn([Bool]) -> Int) -> List<Bool>? {
+  if size_of(List.filled(count, false)) <= limit { return List.filled(count, false) }
+
+  var left_out = List.filled(count, true), next = 0
+  if size_of(left_out) > limit { return none }
+  while next < count {
+    var tried = copy left_out
+    tried[next] = false
+    if left_out[next] and size_of(tried) <= limit {
+      (left_out, next) = (tried, 0)
+    } else {
+      next += 1
+    }
+  }
+
+  left_out
+}
+
 test "some generated worlds keep hundreds of each thing, and drop some of each too" {
   expect List.filled_by(40, index => random_image(50 * index + 49)).any(source => {
     live = live_in(source)

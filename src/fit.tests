@@ -1,0 +1,63 @@
+import ./listing
+import ./model
+
+// The size of the stripped image for every choice that there is.
+fn all_sizes(source: Image, wishes: [model.Feature]) -> Map<List<Bool>, Size> {
+  var sizes = Map<List<Bool>, Size>()
+  for bits in 0..1 << wishes.size {
+    left_out = List.filled_by(wishes.size, index => (bits >> index) % 2 == 1)
+    sizes[left_out] = packed.encode(strip.strip(model.stubbed(source, wishes, left_out)).small).size
+  }
+
+  sizes
+}
+
+test "the choice is the model's, at every limit where it could change" {
+  var partial = 0
+  for seed in 0..1000 {
+    source = model.random_image(seed)
+    wishes = model.random_features(seed, source)
+    spare = features.read(model.features_file(source, wishes), source)
+    sizes = all_sizes(source, wishes)
+    expect choose(source, spare, none) == List.filled(wishes.size, false)
+    for bytes in Set.of(sizes.values().flat_map(size => [size - 1, size])) {
+      expected = model.left_out_of(wishes.size, bytes, tried => sizes[tried])
+      found = choose(source, spare, Limit { bytes }) catch e {
+        expect expected is none and e.size == sizes[List.filled(wishes.size, true)]
+        continue
+      }
+
+      expect found == expected
+      partial += Int(found.has(true) and found.has(false))
+    }
+  }
+
+  expect partial > 500
+}
+
+// Each feature has one method of its own, with this many bytes of code and of stub.
+fn chosen_with_room(room: Int, sizes: [(Int, Int)]) -> List<Bool> {
+  var text = "class A\n", calls = "controller\n", wishes = ""
+  for index, (code, stub) in sizes {
+    text.add("method m{index}\ncode {"00".repeat(code)}\n")
+    calls.add("calls A.m{index}\n")
+    wishes.add("feature f{index}\nstub A.m{index} {"78".repeat(stub)}\n")
+  }
+
+  source = listing.read("{text}{calls}end").image
+  spare = features.read("{wishes}end", source)
+  bytes = size_of(source, spare, List.filled(sizes.size, true)) + room
+  choose(source, spare, Limit { bytes })
+}
+
+test "the room that a large stub gives up goes to the earliest feature that can use it" {
+  expect chosen_with_room(0, [(11, 1), (1, 11), (11, 1)]) == [false, false, true]
+
+  // The length of the stub's code takes a second byte.
+  expect chosen_with_room(0, [(3, 1), (127, 128), (3, 1)]) == [false, false, true]
+}
+
+test "if it's too large with every feature left out, no other choice is tried" {
+  expect chosen_with_room(-1, [(1, 11), (21, 1)]) fails TooLarge { .. }
+  expect chosen_with_room(-1, [(1, 11), (10, 1)]) == [false, false]
+}
