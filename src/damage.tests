@@ -10,6 +10,7 @@ import ./mark
 import ./model
 import ./packed
 import ./printed
+import ./stubs { Losses }
 
 fn has_targets(source: Image, links: [Link]) -> Bool {
   links.all(link => match link {
@@ -59,7 +60,7 @@ fn expect_usable(world: World) {
   expect small.methods.size == live.methods.size and small.objects.size == live.objects.size
 
   var line_count = 0
-  explain.report(world, marks, plan, true, _ => { line_count += 1 })
+  explain.report(world, marks, plan, Losses {}, true, _ => { line_count += 1 })
   expect line_count == source.methods.size
   for index in 0..min(source.methods.size, 40) {
     id = MethodId(index)

@@ -1,9 +1,12 @@
 // Says in words why each method stayed or went. As in a listing, #hit is a message and @table is an
 // object.
 import ./compact { Plan }
+import ./features { Features }
+import ./fit
 import ./image { ClassId, Image, MessageId, MethodId, World }
 import ./mark { Actor, Marks, Step, Thing }
 import ./rules { is_reason }
+import ./stubs { Losses }
 
 spec fn is_marked(world: World, marks: Marks) -> Bool {
   world.is_well_formed() and identical(marks.source, world.image)
@@ -15,8 +18,22 @@ spec fn is_true(marks: Marks, step: Step) -> Bool {
     and is_reason(marks.source, step.thing, step.cause, other => marks.has(other))
 }
 
-// Passes `add` a line for each method that stays, and for each that goes if `with_dropped` is true.
-pub fn report<E>(world: World, marks: Marks, plan: Plan, with_dropped: Bool, add: fn(Str) fails E) {
+const why_lost = "only left-out features need it"
+
+fn kept_or_stubbed(losses: Losses, id: MethodId) -> Str {
+  if losses.stubbed.has(id) { "stubbed" } else { "kept" }
+}
+
+// Passes `add` a line for each method that stays or is lost, and for each of the others if
+// `with_dropped` is true.
+pub fn report<E>(
+  world: World,
+  marks: Marks,
+  plan: Plan,
+  losses: Losses,
+  with_dropped: Bool,
+  add: fn(Str) fails E,
+) {
   proved require is_marked(world, marks)
   proved require plan.methods.new_numbers.size == world.image.methods.size
   proved require every id: MethodId { plan.keeps(:method(id)) == marks.has(:method(id)) }
@@ -26,8 +43,11 @@ pub fn report<E>(world: World, marks: Marks, plan: Plan, with_dropped: Bool, add
   for id: MethodId, _ in world.image.methods {
     line.clear()
     if plan.methods.new_numbers[Int(id)] is some(new_number) {
-      line.add("kept {world.image.method_name(id)} ({Int(id)} -> {new_number}): ")
+      line.add(kept_or_stubbed(losses, id))
+      line.add(" {world.image.method_name(id)} ({Int(id)} -> {new_number}): ")
       add_why_kept(edit line, world, marks, id)
+    } else if losses.lost.has(id) {
+      line.add("lost {world.image.method_name(id)} ({Int(id)}): {why_lost}")
     } else if with_dropped {
       line.add("dropped {world.image.method_name(id)} ({Int(id)}): ")
       line.add(why_dropped(world.image, marks, has_heir, id))
@@ -37,6 +57,36 @@ pub fn report<E>(world: World, marks: Marks, plan: Plan, with_dropped: Bool, add
 
     line.add("\n")
     add(line)
+  }
+}
+
+// Passes `add` a line for each feature. `source` has no stubs, and `marks` are those with them.
+pub fn choices<E>(
+  source: Image,
+  spare: Features,
+  left_out: [Bool],
+  marks: Marks,
+  add: fn(Str) fails E,
+) {
+  proved require source.is_well_formed() and left_out.size == spare.names.size
+
+  var is_used = List.filled(spare.names.size, false)
+  for id, stub in spare.stubs {
+    if marks.is_live(:method(id)) { is_used[stub.feature] = true }
+  }
+
+  for feature, name in spare.names {
+    if not left_out[feature] and not is_used[feature] {
+      add("feature {name}: unused\n")
+      continue
+    }
+
+    size = fit.size_if_reversed(source, spare, left_out, feature)
+    if left_out[feature] {
+      add("feature {name}: left out, {size} bytes with it\n")
+    } else {
+      add("feature {name}: kept, {size} bytes without it\n")
+    }
   }
 }
 
@@ -52,18 +102,19 @@ pub fn summary(before: Image, after: Image, size_before: Size, size_after: Size)
 }
 
 // Passes `add` each line of one method's chain of reasons, from the controller on, or else why it's
-// dropped.
-pub fn why<E>(world: World, marks: Marks, id: MethodId, add: fn(Str) fails E) {
+// gone.
+pub fn why<E>(world: World, marks: Marks, losses: Losses, id: MethodId, add: fn(Str) fails E) {
   proved require is_marked(world, marks) and Int(id) < world.image.methods.size
   claim never panics
 
   name = world.image.method_name(id)
+  if losses.lost.has(id) { return add("{name} is lost: {why_lost}\n") }
   if not marks.is_live(:method(id)) {
     has_heir = classes_with_live_heirs(world.image, marks)
     return add("{name} is dropped: {why_dropped(world.image, marks, has_heir, id)}\n")
   }
 
-  add("{name} is kept:\n")
+  add("{name} is {kept_or_stubbed(losses, id)}:\n")
   var line = ""
   for step in reverse chain_from(world.image, marks, :method(id)) {
     line.clear()

@@ -77,7 +77,7 @@ test "each line of a chain is true and follows from those above, and the last is
 
 fn report_lines(world: World, marks: Marks, plan: Plan, with_dropped: Bool) -> List<Text> {
   var text = ""
-  report(world, marks, plan, with_dropped, line => text.add(line))
+  report(world, marks, plan, Losses {}, with_dropped, line => text.add(line))
   text.lines().map(line => "{line}")
 }
 

@@ -6,12 +6,13 @@ import system
 import ./explain
 import ./features { Features }
 import ./fit { Limit }
-import ./image { World }
+import ./image { Image, World }
 import ./listing
 import ./mark
 import ./packed
 import ./show
 import ./strip { Stripped }
+import ./stubs
 
 // Strips a saved object world down to what can run. An image may be a listing or a packed image.
 type Command =
@@ -31,16 +32,17 @@ data Pack {
 }
 
 data Fitting {
-  limit: Limit?,  // the most that the stripped image may have
+  limit: Limit?,        // the most that the stripped image may have
+  features: cli.File?,  // what may be left out to fit, most wanted first
 }
 
 Command is cli.Cli
 Strip is cli.Cli { out as "-o --out FILE" }
 Pack is cli.Cli { out as "-o --out FILE" }
-Fitting is cli.Cli { limit as "--limit BYTES" }
+Fitting is cli.Cli { limit as "--limit BYTES", features as "--features FILE" }
 
 table Trouble | exit_code: u8 {
-  bad_image   | 1
+  bad_input   | 1
   bad_request | 2
   lost_output | 3
   too_large   | 4
@@ -62,16 +64,27 @@ fn load(file: cli.File) -> Original {
   }
 
   world = if packed.is_packed(contents) {
-    World { image: packed.decode(contents) } catch e { fail bad_image(file, "{e}") }
+    World { image: packed.decode(contents) } catch e { fail bad_input(file, "{e}") }
   } else {
-    listing.read(contents) catch e { fail bad_image(file, "{e}") }
+    listing.read(contents) catch e { fail bad_input(file, "{e}") }
   }
 
   Original { file, stat, world }
 }
 
-fn bad_image(file: cli.File, reason: Str) -> Failure {
-  Failure { trouble: :bad_image, message: "{file.text()}: {reason}" }
+fn load_features(given: cli.File?, source: Image) -> Features {
+  proved require source.is_well_formed()
+
+  file = given else return Features()
+  contents = io.read(file.path(), max_bytes: image.max_file_size) catch e {
+    fail Failure { trouble: :bad_request, message: e.unquoted() }
+  }
+
+  features.read(contents, source) catch e { fail bad_input(file, "{e}") }
+}
+
+fn bad_input(file: cli.File, reason: Str) -> Failure {
+  Failure { trouble: :bad_input, message: "{file.text()}: {reason}" }
 }
 
 // Even packing loses labels and comments, so no command may replace the file that it read, or one
@@ -155,11 +168,22 @@ fn print(write: fn(fn([u8]) fails io.Error) fails io.Error) {
   }
 }
 
-fn check_fit(original: Original, limit: Limit?) {
-  _ = fit.choose(original.world.image, Features(), limit) catch e {
-    message = "{original.file.text()} strips to {e.size} bytes, and the limit is {e.limit}"
+fn choose(original: Original, spare: Features, limit: Limit?) -> List<Bool> {
+  proved require original.world.is_well_formed()
+
+  fit.choose(original.world.image, spare, limit) catch e {
+    how = if spare.names.is_empty() { "" } else { " with every feature left out" }
+    message = "{original.file.text()} strips to {e.size} bytes{how}, and the limit is {e.limit}"
     fail Failure { trouble: :too_large, message }
   }
+}
+
+// Returns none if nothing is left out, so that the world isn't copied.
+fn stubbed_world(world: World, spare: Features, left_out: [Bool]) -> World? {
+  proved require world.is_well_formed() and left_out.size == spare.names.size
+
+  if not left_out.has(true) { return none }
+  World { image: stubs.with_stubs(world.image, spare, left_out), labels: world.labels }
 }
 
 fn save_stripped(file: cli.File, options: Strip, fitting: Fitting) {
@@ -176,16 +200,21 @@ fn save_stripped(file: cli.File, options: Strip, fitting: Fitting) {
   }
 
   original = load(file)
-  check_fit(original, fitting.limit)
-  world = original.world
+  source = original.world.image
+  spare = load_features(fitting.features, source)
+  left_out = choose(original, spare, fitting.limit)
+  stubbed = stubbed_world(original.world, spare, left_out)
+  world = stubbed else original.world
   Stripped { marks, plan, small } = strip.strip(world.image)
   contents = packed.encode(small)
 
   // This comes first, so that the image is saved even if the report is piped to `head`.
   save(original, options.out, contents)
+  losses = stubs.losses(source, spare, left_out, marks)
   print(add => {
-    explain.report(world, marks, plan, options.dropped, line => add(line))
-    add(explain.summary(world.image, small, packed.encode(world.image).size, contents.size))
+    explain.report(world, marks, plan, losses, options.dropped, line => add(line))
+    explain.choices(source, spare, left_out, marks, line => add(line))
+    add(explain.summary(source, small, packed.encode(source).size, contents.size))
   })
 }
 
@@ -205,13 +234,17 @@ fn save_packed(file: cli.File, options: Pack) {
 
 fn why(file: cli.File, name: Str, fitting: Fitting) {
   original = load(file)
-  world = original.world
-  id = world.image.find_method(name)
+  source = original.world.image
+  spare = load_features(fitting.features, source)
+  id = source.find_method(name)
     else fail Failure { trouble: :bad_request, message: "{file.text()} has no method {name}" }
 
-  check_fit(original, fitting.limit)
+  left_out = choose(original, spare, fitting.limit)
+  stubbed = stubbed_world(original.world, spare, left_out)
+  world = stubbed else original.world
   marks = mark.mark(world.image)
-  print(add => explain.why(world, marks, id, line => add(line)))
+  losses = stubs.losses(source, spare, left_out, marks)
+  print(add => explain.why(world, marks, losses, id, line => add(line)))
 }
 
 fn run(command: Command) {

@@ -9,6 +9,7 @@ import server/scenarios {
 import sim
 import system { FakeDisk, FakeEnv }
 import tasks
+import ./image { MethodId }
 import ./model
 
 const table_listing: [u8] = embed "../examples/table.txt"
@@ -519,4 +520,345 @@ test "a limit is a whole number, 0 or more" with scenarios {
     expect ended.exit_code == 2 and ended.stderr.contains("--limit has to be a whole number")
     expect ended.stdout == "" and read_file_bytes("out") is none
   })
+}
+
+const showy_listing = """
+  controller
+    uses table
+    sends tick
+  class Device
+    method chime
+      code 01
+  class Table < Device
+    method tick
+      sends attract chime service
+      code 02
+    method attract
+      creates Show
+      sends play
+      code 03 03
+    method chime
+      uses tune
+      code 04 04
+    method service
+      calls Table.lamp_test
+      code 05 05
+    method lamp_test
+      builds lamp_1
+      code 06 06
+    method lamp_1
+      code 07
+  class Show
+    method play
+      uses tune
+      code 08
+  class Sound
+  object table Table
+  object tune Sound
+    data 00112233445566778899aabbccddeeff 00112233445566778899aabbccddeeff
+  end
+
+  """
+
+const showy_features = """
+  // Most wanted first.
+  feature attract
+    stub Table.attract 78
+  feature chimes
+    stub Table.chime 7a 78
+  feature service
+    stub Table.service 78
+  feature lamps
+    stub Table.lamp_test 78
+  end
+
+  """
+
+fn with_features(scene: fn()) {
+  with_tool(() => {
+    write_file("table.txt", showy_listing)
+    write_file("spare.txt", showy_features)
+    scene()
+  })
+}
+
+test "either form of image is saved with its stubs, and nothing is saved if none fits"
+    with scenarios {
+  input = each("table.txt", "full.img")
+  with_features(() => {
+    expect run_command("pack table.txt -o full.img") == CommandResult {}
+    expect run_command("strip {input} -o small.img --features spare.txt --limit 112").exit_code == 0
+    expect run_command("strip {input} -o small.img --features spare.txt --limit 82")
+      == refused(4, "{input} strips to 83 bytes with every feature left out, and the limit is 82")
+    expect run_command("strip {input} -o small.img --limit 175")
+      == refused(4, "{input} strips to 176 bytes, and the limit is 175")
+    expect read_file_bytes("small.img")?.size == 112
+    expect run_command("show small.img").stdout == """
+      messages chime
+      messages tick
+      messages attract
+      messages service
+      messages lamp_test
+      messages lamp_1
+
+      controller
+        uses 0
+        sends tick
+
+      class Device
+
+      class Table < Device
+        method tick
+          sends attract
+          sends chime
+          sends service
+          code 02
+        method attract
+          code 78
+        method chime
+          code 7a78
+        method service
+          calls Table.lamp_test
+          code 0505
+        method lamp_test
+          builds lamp_1
+          code 0606
+        method lamp_1
+          code 07
+
+      object 0 Table
+
+      end
+
+      """
+  })
+}
+
+test "why explains the image that strip would write" with scenarios {
+  with_features(() => {
+    command = "why table.txt --features spare.txt"
+    expect run_command("{command} Table.chime --limit 112") == CommandResult {
+      stdout: """
+        Table.chime is stubbed:
+          the controller uses @table
+          the controller sends #tick
+          @table is an instance of Table
+          Table answers #tick with Table.tick
+          Table.tick sends #chime
+          Table answers #chime with Table.chime
+
+        """,
+    }
+
+    expect run_command("{command} Show.play --limit 112").stdout
+      == "Show.play is lost: only left-out features need it\n"
+    expect run_command("{command} Table.lamp_test --limit 83").stdout
+      == "Table.lamp_test is lost: only left-out features need it\n"
+    expect run_command("{command} Device.chime --limit 112").stdout
+      == "Device.chime is dropped: it's overridden for every live receiver\n"
+    expect run_command("{command} Table.chime") == run_command("why table.txt Table.chime")
+    expect run_command("{command} Table.chime --limit 82")
+      == refused(4, "table.txt strips to 83 bytes with every feature left out, and the limit is 82")
+    expect run_command("{command} Table.tilt --limit 82")
+      == refused(2, "table.txt has no method Table.tilt")
+  })
+}
+
+test "trouble with the features comes after the image's, and ahead of the limit's" with scenarios {
+  (command, rest) = each(("strip", "-o out --limit 0"), ("why", "Table.tick"))
+  with_features(() => {
+    write_file("bad.txt", "controller\n  creates Ghost\nend\n")
+    write_file(
+      "twice.txt",
+      "feature attract\n  stub Table.attract 78\nfeature chimes\n  stub Table.chime 78\n"
+        + "  stub Table.attract 78\nend\n",
+    )
+    expect run_command("{command} table.txt {rest} --features twice.txt")
+      == refused(1, "twice.txt: line 5: method Table.attract has a stub already")
+    expect run_command("{command} table.txt {rest} --features gone")
+      == refused(2, "gone: no such file or folder")
+    expect run_command("{command} bad.txt {rest} --features {each("twice.txt", "gone")}")
+      == refused(1, "bad.txt: line 2: there's no class Ghost")
+    expect read_file_bytes("out") is none
+  })
+}
+
+test "-o replaces neither the features file nor the original" with scenarios {
+  with_features(() => {
+    command = "strip table.txt --features spare.txt --limit 112"
+    expect run_command("{command} -o spare.txt") == not_packed("spare.txt")
+    expect run_command("{command} -o table.txt")
+      == refused(2, "table.txt would overwrite the original")
+    expect read_file_bytes("spare.txt") == showy_features.bytes
+    expect read_file_bytes("table.txt") == showy_listing.bytes
+  })
+}
+
+test "with no limit, the report says what each feature costs" with scenarios {
+  with_features(() => {
+    expect run_command("strip table.txt -o small.img --features spare.txt") == CommandResult {
+      stdout: """
+        kept Table.tick (1 -> 0): the controller sends #tick, and @table is an instance of Table
+        kept Table.attract (2 -> 1): Table.tick sends #attract, and @table is an instance of Table
+        kept Table.chime (3 -> 2): Table.tick sends #chime, and @table is an instance of Table
+        kept Table.service (4 -> 3): Table.tick sends #service, and @table is an instance of Table
+        kept Table.lamp_test (5 -> 4): Table.service calls Table.lamp_test
+        kept Table.lamp_1 (6 -> 5): Table.lamp_test may build #lamp_1, and @table is an instance of Table
+        kept Show.play (7 -> 6): Table.attract sends #play, and Table.attract creates Show
+        feature attract: kept, 156 bytes without it
+        feature chimes: kept, 175 bytes without it
+        feature service: kept, 147 bytes without it
+        feature lamps: kept, 163 bytes without it
+        methods   8 -> 7
+        classes   4 -> 4
+        objects   2 -> 2
+        messages  7 -> 7
+        bytes     180 -> 176
+
+        """,
+    }
+  })
+}
+
+test "a feature that only a left-out one reaches is unused" with scenarios {
+  with_features(() => {
+    expect run_command("strip table.txt -o small.img --features spare.txt --limit 146")
+      == CommandResult {
+        stdout: """
+          kept Table.tick (1 -> 0): the controller sends #tick, and @table is an instance of Table
+          kept Table.attract (2 -> 1): Table.tick sends #attract, and @table is an instance of Table
+          stubbed Table.chime (3 -> 2): Table.tick sends #chime, and @table is an instance of Table
+          stubbed Table.service (4 -> 3): Table.tick sends #service, and @table is an instance of Table
+          lost Table.lamp_test (5): only left-out features need it
+          lost Table.lamp_1 (6): only left-out features need it
+          kept Show.play (7 -> 4): Table.attract sends #play, and Table.attract creates Show
+          feature attract: kept, 83 bytes without it
+          feature chimes: left out, 147 bytes with it
+          feature service: left out, 175 bytes with it
+          feature lamps: unused
+          methods   8 -> 5
+          classes   4 -> 4
+          objects   2 -> 2
+          messages  7 -> 5
+          bytes     180 -> 146
+
+          """,
+      }
+  })
+}
+
+test "a later feature goes back where an earlier one can't" with scenarios {
+  with_features(() => {
+    expect run_command("strip table.txt -o small.img --features spare.txt --limit 112 --dropped")
+      == CommandResult {
+        stdout: """
+          dropped Device.chime (0): it's overridden for every live receiver
+          kept Table.tick (1 -> 0): the controller sends #tick, and @table is an instance of Table
+          stubbed Table.attract (2 -> 1): Table.tick sends #attract, and @table is an instance of Table
+          stubbed Table.chime (3 -> 2): Table.tick sends #chime, and @table is an instance of Table
+          kept Table.service (4 -> 3): Table.tick sends #service, and @table is an instance of Table
+          kept Table.lamp_test (5 -> 4): Table.service calls Table.lamp_test
+          kept Table.lamp_1 (6 -> 5): Table.lamp_test may build #lamp_1, and @table is an instance of Table
+          lost Show.play (7): only left-out features need it
+          feature attract: left out, 175 bytes with it
+          feature chimes: left out, 156 bytes with it
+          feature service: kept, 83 bytes without it
+          feature lamps: kept, 99 bytes without it
+          methods   8 -> 6
+          classes   4 -> 2
+          objects   2 -> 1
+          messages  7 -> 6
+          bytes     180 -> 112
+
+          """,
+      }
+  })
+}
+
+test "a features file with no features changes nothing" with scenarios {
+  with_tool(() => {
+    write_file("spare.txt", "end")
+    expect run_command("strip table.txt -o small.img --dropped --features spare.txt --limit 247")
+      == CommandResult { stdout: table_report }
+  })
+}
+
+fn stripped_bytes(source: Image) -> List<u8> { packed.encode(strip.strip(source).small) }
+
+// Turns the method lines of a plain `strip --dropped`, of an image that has the stubs written in,
+// into those that leaving the features out should give.
+fn reworded(lines: [Str], source: Image, stubbed: [MethodId]) -> List<Text> {
+  whole = model.live_in(source)
+  var expected = List<Text>()
+  for id: MethodId, _ in source.methods {
+    line = lines[Int(id)]
+    expected.push(
+      if line.starts_with("dropped") and whole.methods.has(id) {
+        "lost {source.method_name(id)} ({Int(id)}): only left-out features need it"
+      } else if stubbed.has(id) and line.strip_prefix("kept") is some(rest) {
+        "stubbed{rest}"
+      } else {
+        "{line}"
+      }
+    )
+  }
+
+  expected
+}
+
+test "the image and the report are as if the model's choice had always been stubs" with scenarios {
+  with_tool(
+    () => for seed in 0..200 {
+      source = model.random_image(seed)
+      wishes = model.random_features(seed, source)
+      var rng = random.new(seed)
+      limit = rng.below(3)
+        + stripped_bytes(
+          model.stubbed(source, wishes, List.filled_by(wishes.size, _ => rng.chance(0.7)))
+        ).size
+
+      write_file("full.img", packed.encode(source))
+      write_file("spare.txt", model.features_file(source, wishes))
+      ended = run_command("strip full.img -o out --dropped --features spare.txt --limit {limit}")
+      left_out = model.left_out_of(
+        wishes.size,
+        limit,
+        tried => stripped_bytes(model.stubbed(source, wishes, tried)).size,
+      ) else {
+        expect ended.exit_code == 4 and ended.stdout == ""
+        continue
+      }
+
+      by_hand = model.stubbed(source, wishes, left_out)
+      write_file("by_hand.img", packed.encode(by_hand))
+      plain = run_command("strip by_hand.img -o plain --dropped").stdout
+      expect read_file_bytes("out") == read_file_bytes("plain")
+
+      var stubbed = List<MethodId>(), choices = List<Text>()
+      live = model.live_in(by_hand)
+      for index, wish in wishes {
+        var other = copy left_out
+        other[index] = not other[index]
+        size = stripped_bytes(model.stubbed(source, wishes, other)).size
+        if left_out[index] {
+          stubbed.extend(wish.keys())
+          choices.push("feature f{index}: left out, {size} bytes with it")
+          expect size > limit
+        } else if wish.any((id, _) => live.methods.has(id)) {
+          choices.push("feature f{index}: kept, {size} bytes without it")
+        } else {
+          choices.push("feature f{index}: unused")
+        }
+      }
+
+      lines = plain.lines()
+      saved_size = stripped_bytes(by_hand).size
+      expect saved_size <= limit
+      expect ended.stdout.lines().map(line => "{line}")
+        == reworded(lines, source, stubbed)
+          + choices
+          + lines[source.methods.size..lines.size - 1].map(line => "{line}")
+          + ["bytes     {packed.encode(source).size} -> {saved_size}"]
+    }
+  )
 }

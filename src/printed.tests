@@ -3,6 +3,7 @@ import ./explain
 import ./image { MethodId, World }
 import ./mark { Marks }
 import ./show
+import ./stubs { Losses }
 
 pub fn listing_of(world: World) -> Text {
   var text = ""
@@ -12,6 +13,6 @@ pub fn listing_of(world: World) -> Text {
 
 pub fn why(world: World, marks: Marks, id: MethodId) -> Text {
   var text = ""
-  explain.why(world, marks, id, line => text.add(line))
+  explain.why(world, marks, Losses {}, id, line => text.add(line))
   text
 }

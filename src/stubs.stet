@@ -1,6 +1,7 @@
 // Leaves features out of an image. `left_out` has a flag for each feature.
 import ./features { Features, Stub }
 import ./image { Image, Link, MethodId }
+import ./mark { Marks }
 import ./rows { Rows }
 
 // Returns the stub that replaces a method, if one does.
@@ -29,4 +30,30 @@ pub fn with_stubs(source: Image, spare: Features, left_out: [Bool]) -> Image {
   }
 
   Image { ..source, links, code }
+}
+
+// The methods that leaving features out has changed.
+pub data Losses {
+  stubbed: Set<MethodId> = Set(),  // these stay, as stubs
+  lost: Set<MethodId> = Set(),     // these go, but would stay with nothing left out
+}
+
+// `marks` are those of the image with its stubs in place.
+pub fn losses(source: Image, spare: Features, left_out: [Bool], marks: Marks) -> Losses {
+  proved require source.is_well_formed() and left_out.size == spare.names.size
+  proved require marks.source.methods.size == source.methods.size
+
+  var found = Losses {}
+  if not left_out.has(true) { return found }
+
+  whole = mark.mark(source)
+  for id: MethodId, _ in source.methods {
+    if marks.is_live(:method(id)) {
+      if stub_for(spare, left_out, id) is not none { found.stubbed.add(id) }
+    } else if whole.is_live(:method(id)) {
+      found.lost.add(id)
+    }
+  }
+
+  found
 }
