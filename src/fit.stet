@@ -34,24 +34,55 @@ pub fn choose(source: Image, spare: Features, limit: Limit?) -> List<Bool> fails
   size = size_of(source, spare, left_out)
   if size > most.bytes { fail TooLarge { size, limit: most } }
 
-  // A stub may be larger than what it replaces, so one feature may make room for an earlier one.
-  while earliest_that_fits(source, spare, left_out, most) is some(feature) {
-    left_out[feature] = false
-  }
+  // For each feature, the image with it would be at least this far over the limit. Without these,
+  // every feature that doesn't fit would be measured again after each one that does.
+  var overruns = List<Size>.filled(left_out.size, 0)
+  loop {
+    var next = earliest_that_fits(source, spare, left_out, most, edit overruns)
+    if next is none {
+      // The overruns aren't proved, so only exact sizes may end the search.
+      overruns.fill(0)
+      next = earliest_that_fits(source, spare, left_out, most, edit overruns)
+    }
 
-  left_out
+    feature = next else return left_out
+    left_out[feature] = false
+    lower_overruns(source, spare, feature, edit overruns)
+  }
 }
 
-fn earliest_that_fits(source: Image, spare: Features, left_out: [Bool], limit: Limit) -> Size? {
-  proved require source.is_well_formed() and left_out.size == spare.names.size
+// Passes over the features that are known to overrun, and records any others that it finds.
+fn earliest_that_fits(
+  source: Image,
+  spare: Features,
+  left_out: [Bool],
+  limit: Limit,
+  edit overruns: [Size],
+) -> Size? {
+  proved require source.is_well_formed() and left_out.size == overruns.size == spare.names.size
 
   for feature, is_out in left_out {
-    if is_out and size_if_reversed(source, spare, left_out, feature) <= limit.bytes {
-      return feature
-    }
+    if not is_out or overruns[feature] > 0 { continue }
+    size = size_if_reversed(source, spare, left_out, feature)
+    if size <= limit.bytes { return feature }
+    overruns[feature] = size - limit.bytes
   }
 
   none
+}
+
+// Putting a feature back only adds to what stays, so no packed number or list gets shorter. The one
+// way in which it can make room is by replacing a stub with a method that's smaller.
+fn lower_overruns(source: Image, spare: Features, put_back: Size, edit overruns: [Size]) {
+  proved require source.is_well_formed()
+
+  for id, stub in spare.stubs {
+    if stub.feature != put_back { continue }
+    freed = packed.code_size(stub.code) - packed.code_size(source.code.row(Int(id)))
+    if freed > 0 {
+      for edit overrun in overruns { overrun = max(overrun - freed, 0) }
+    }
+  }
 }
 
 // The size of the stripped image if the choice for this one feature went the other way.

@@ -35,6 +35,24 @@ test "the choice is the model's, at every limit where it could change" {
   expect partial > 500
 }
 
+test "putting a feature back frees no more than the overruns allow for" {
+  for seed in 0..1000 {
+    source = model.random_image(seed)
+    wishes = model.random_features(seed, source)
+    spare = features.read(model.features_file(source, wishes), source)
+    sizes = all_sizes(source, wishes)
+    for left_out, size in sizes {
+      for feature, is_out in left_out {
+        if not is_out { continue }
+        var after = copy left_out, overruns: List<Size> = [size]  // as if the limit were 0
+        after[feature] = false
+        lower_overruns(source, spare, feature, edit overruns)
+        expect overruns[0] <= sizes[after]
+      }
+    }
+  }
+}
+
 // Each feature has one method of its own, with this many bytes of code and of stub.
 fn chosen_with_room(room: Int, sizes: [(Int, Int)]) -> List<Bool> {
   var text = "class A\n", calls = "controller\n", wishes = ""

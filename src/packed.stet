@@ -87,6 +87,13 @@ pub fn encode(source: Image) -> List<u8> {
   out
 }
 
+// How many bytes a method's code takes, with its length.
+pub fn code_size(code: [u8]) -> Size {
+  var length = List<u8>()
+  put_number(edit length, code.size)
+  length.size + code.size
+}
+
 fn put_number(edit out: List<u8>, number: Size) { leb128.put(edit out, u64(number)) }
 
 fn put_links(edit out: List<u8>, links: [Link]) {
