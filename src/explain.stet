@@ -69,6 +69,7 @@ pub fn choices<E>(
   add: fn(Str) fails E,
 ) {
   proved require source.is_well_formed() and left_out.size == spare.names.size
+  proved require spare.is_for(marks.source)
 
   var is_used = List.filled(spare.names.size, false)
   for id, stub in spare.stubs {

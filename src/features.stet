@@ -12,17 +12,23 @@ pub type Features {
 }
   claim every _, stub in @stubs { stub.feature < @names.size }
 
+pub spec fn Features.is_for(self, source: Image) -> Bool {
+  every id, _ in @stubs { Int(id) < source.methods.size }
+}
+
 pub fn Features.new() -> Features { Features {} }
 
 pub fn read(text: [u8], source: Image) -> Features fails Mistake {
   proved require source.is_well_formed()
   claim never panics
+  claim if succeeds { result.is_for(source) }
 
   read_body(listing.before_end(text.strip_prefix("\u{feff}") else text, "features file"), source)
 }
 
 fn read_body(body: [u8], source: Image) -> Features fails Mistake {
   proved require source.is_well_formed()
+  claim if succeeds { result.is_for(source) }
 
   directory = Directory(source)
   var reader = Reader {}, words = List<[u8]>()
@@ -90,6 +96,7 @@ type Directory {
 
 fn Directory.new(source: Image) -> Directory {
   proved require source.is_well_formed()
+  claim every _, id in result.methods { Int(id) < source.methods.size }
 
   var directory = Directory {}
   for id: ClassId, class in source.classes { directory.classes[class.name] = id }

@@ -24,7 +24,30 @@ pub data TooLarge { size: Size, limit: Limit }
 
 // Returns a flag for each feature, which is set if it's left out.
 pub fn choose(source: Image, spare: Features, limit: Limit?) -> List<Bool> fails TooLarge {
-  proved require source.is_well_formed()
+  proved require source.is_well_formed() and spare.is_for(source)
+  claim never panics
+  claim if succeeds { result.size == spare.names.size }
+
+  // With no limit, or if everything fits, nothing is left out.
+  claim if limit is not some(most)
+      or size_of(source, spare, List.filled(spare.names.size, false)) <= most.bytes {
+    succeeds and not result.has(true)
+  }
+
+  // It only gives up if the image is too large with every feature left out.
+  claim if fails {
+    limit is some(most) and size_of(source, spare, List.filled(spare.names.size, true)) > most.bytes
+  }
+
+  // Rule 9: it fits, and no feature is left out that could go back alone and still fit.
+  claim if succeeds and limit is some(most) { size_of(source, spare, result) <= most.bytes }
+  claim if succeeds and limit is some(most) {
+    every feature, is_out in result {
+      if is_out {
+        size_of(source, spare, result.with_item_at(feature, false)) > most.bytes
+      }
+    }
+  }
 
   var left_out = List.filled(spare.names.size, false)
   most = limit else return left_out
@@ -38,6 +61,10 @@ pub fn choose(source: Image, spare: Features, limit: Limit?) -> List<Bool> fails
   // every feature that doesn't fit would be measured again after each one that does.
   var overruns = List<Size>.filled(left_out.size, 0)
   loop {
+    invariant left_out.size == overruns.size == spare.names.size
+    invariant size_of(source, spare, left_out) <= most.bytes
+    decreases left_out.count(is_out => is_out)
+
     var next = earliest_that_fits(source, spare, left_out, most, edit overruns)
     if next is none {
       // The overruns aren't proved, so only exact sizes may end the search.
@@ -60,6 +87,19 @@ fn earliest_that_fits(
   edit overruns: [Size],
 ) -> Size? {
   proved require source.is_well_formed() and left_out.size == overruns.size == spare.names.size
+  claim if result is some(feature) {
+    feature < left_out.size
+      and left_out[feature]
+      and size_of(source, spare, left_out.with_item_at(feature, false)) <= limit.bytes
+  }
+
+  claim if result is none {
+    every feature, is_out in left_out {
+      if is_out and (old overruns)[feature] == 0 {
+        size_of(source, spare, left_out.with_item_at(feature, false)) > limit.bytes
+      }
+    }
+  }
 
   for feature, is_out in left_out {
     if not is_out or overruns[feature] > 0 { continue }
@@ -74,7 +114,7 @@ fn earliest_that_fits(
 // Putting a feature back only adds to what stays, so no packed number or list gets shorter. The one
 // way in which it can make room is by replacing a stub with a method that's smaller.
 fn lower_overruns(source: Image, spare: Features, put_back: Size, edit overruns: [Size]) {
-  proved require source.is_well_formed()
+  proved require source.is_well_formed() and spare.is_for(source)
 
   for id, stub in spare.stubs {
     if stub.feature != put_back { continue }
@@ -88,6 +128,7 @@ fn lower_overruns(source: Image, spare: Features, put_back: Size, edit overruns:
 // The size of the stripped image if the choice for this one feature went the other way.
 pub fn size_if_reversed(source: Image, spare: Features, left_out: [Bool], feature: Size) -> Size {
   proved require source.is_well_formed() and feature < left_out.size == spare.names.size
+  claim result == size_of(source, spare, left_out.with_item_at(feature, not left_out[feature]))
 
   var other = copy left_out
   other[feature] = not left_out[feature]
@@ -98,12 +139,12 @@ pub fn size_if_reversed(source: Image, spare: Features, left_out: [Bool], featur
 fn size_of(source: Image, spare: Features, left_out: [Bool]) -> Size {
   proved require source.is_well_formed() and left_out.size == spare.names.size
 
-  if not left_out.has(true) { return stripped_size(source) }
-  stripped_size(with_stubs(source, spare, left_out))
+  packed_without(source, spare, left_out).size
 }
 
-fn stripped_size(source: Image) -> Size {
-  proved require source.is_well_formed()
+pub fn packed_without(source: Image, spare: Features, left_out: [Bool]) -> List<u8> {
+  proved require source.is_well_formed() and left_out.size == spare.names.size
 
-  packed.encode(strip.strip(source).small).size
+  if not left_out.has(true) { return packed.encode(strip.strip(source).small) }
+  packed.encode(strip.strip(with_stubs(source, spare, left_out)).small)
 }

@@ -74,6 +74,7 @@ fn load(file: cli.File) -> Original {
 
 fn load_features(given: cli.File?, source: Image) -> Features {
   proved require source.is_well_formed()
+  claim if succeeds { result.is_for(source) }
 
   file = given else return Features()
   contents = io.read(file.path(), max_bytes: image.max_file_size) catch e {
@@ -169,7 +170,7 @@ fn print(write: fn(fn([u8]) fails io.Error) fails io.Error) {
 }
 
 fn choose(original: Original, spare: Features, limit: Limit?) -> List<Bool> {
-  proved require original.world.is_well_formed()
+  proved require original.world.is_well_formed() and spare.is_for(original.world.image)
 
   fit.choose(original.world.image, spare, limit) catch e {
     how = if spare.names.is_empty() { "" } else { " with every feature left out" }
@@ -187,16 +188,26 @@ fn stubbed_world(world: World, spare: Features, left_out: [Bool]) -> World? {
 }
 
 fn save_stripped(file: cli.File, options: Strip, fitting: Fitting) {
-  // Success means that it's saved, and what's saved is the result of stripping what was read.
+  // Success means that it's saved, and what's saved is the result of stripping what was read, with
+  // stubs for the features that had to be left out.
   claim if succeeds { save(out: options.out) returned _ }
   claim before save(_, _, saved) {
     any load returned loaded {
-      any strip.strip(source) returned stripped {
-        identical(source, loaded.world.image) and any packed.encode(encoded) returned bytes {
-          identical(encoded, stripped.small) and bytes == saved
+      any load_features(given, _) returned wanted {
+        any fit.choose(whole, offered, limit) returned choice {
+          identical(given, fitting.features)
+            and identical(whole, loaded.world.image)
+            and identical(offered, wanted)
+            and limit == fitting.limit
+            and saved == fit.packed_without(whole, offered, choice)
         }
       }
     }
+  }
+
+  // Rule 9.
+  claim before save(_, _, saved) {
+    if fitting.limit is some(limit) { saved.size <= limit.bytes }
   }
 
   original = load(file)

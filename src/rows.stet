@@ -46,7 +46,7 @@ pub fn Rows.push(edit self, take item: T) {
 }
 
 pub fn Rows.extend<T: Plain>(edit self, items: [T]) {
-  claim @open_row() == (old self).open_row() + items
+  claim @items == old @items + items and @open_row() == (old self).open_row() + items
   claim @row_count() == (old self).row_count()
   claim every index in 0..@row_count() { @at(index) == (old self).at(index) }
 

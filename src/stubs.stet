@@ -12,12 +12,48 @@ pub fn stub_for(spare: Features, left_out: [Bool], id: MethodId) -> read Stub? {
   if left_out[stub.feature] { stub } else { none }
 }
 
+// Rule 10: whether the left-out features' methods have become stubs, and nothing else has changed.
+pub spec fn has_stubs(stubbed: Image, source: Image, spare: Features, left_out: [Bool]) -> Bool {
+  identical(stubbed, Image { ..source, links: stubbed.links, code: stubbed.code })
+    and every id: MethodId {
+      if Int(id) < source.methods.size {
+        has_right_body(stubbed.links, stubbed.code, source, spare, left_out, id)
+      }
+    }
+}
+
+spec fn has_right_body(
+  links: Rows<Link>,
+  code: Rows<u8>,
+  source: Image,
+  spare: Features,
+  left_out: [Bool],
+  id: MethodId,
+) -> Bool {
+  if spare.stubs.get(id) is some(stub) and left_out.get(stub.feature) == true {
+    links.at(Int(id)).size == 0 and code.at(Int(id)) == stub.code
+  } else {
+    links.at(Int(id)) == source.links.at(Int(id)) and code.at(Int(id)) == source.code.at(Int(id))
+  }
+}
+
 // Everything keeps its number, and a stub keeps its place, so it still overrides.
 pub fn with_stubs(source: Image, spare: Features, left_out: [Bool]) -> Image {
   proved require source.is_well_formed() and left_out.size == spare.names.size
+  claim never panics
+  claim result.is_well_formed() and has_stubs(result, source, spare, left_out)
 
   var links = Rows<Link>(), code = Rows<u8>()
   for id: MethodId, _ in source.methods {
+    invariant links.row_count() == code.row_count() == Int(id)
+    invariant links.open_row().size == 0 and code.open_row().size == 0
+    invariant every link in links.items { source.counts().has_link(link) }
+    invariant every done: MethodId {
+      if Int(done) < links.row_count() {
+        has_right_body(links, code, source, spare, left_out, done)
+      }
+    }
+
     if stub_for(spare, left_out, id) is some(stub) {
       code.extend(stub.code)
     } else {
