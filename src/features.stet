@@ -26,13 +26,28 @@ pub fn read(text: [u8], source: Image) -> Features fails Mistake {
   read_body(listing.before_end(text.strip_prefix("\u{feff}") else text, "features file"), source)
 }
 
+// Rule 8: a file that's cut at any byte is refused, or gives just what the whole one gives.
+pub proof fn is_safe_to_cut(text: [u8], size: Size, source: Image) {
+  require size <= text.size <= image.max_file_size, source.is_well_formed()
+  claim if read(text, source) returns whole and read(text[..size], source) returns found {
+    identical(found, whole)
+  }
+
+  start = if text.starts_with("\u{feff}") { 3 } else { 0 }
+  if size >= start { listing.cut_has_same_end(text[start..], size - start) }
+}
+
 fn read_body(body: [u8], source: Image) -> Features fails Mistake {
   proved require source.is_well_formed()
-  claim if succeeds { result.is_for(source) }
+  claim if succeeds { result.is_for(source) and listing.has_no_false_end(body) }
 
+  spec lines = body.parts('\n')
   directory = Directory(source)
   var reader = Reader {}, words = List<[u8]>()
   for index, line in body.split('\n') {
+    invariant _rest.remaining() == lines[index..]
+    invariant every done in lines[..index] { not listing.keyword_of(done).starts_with("end") }
+
     if not listing.split_words(line, edit words) { continue }
     match words[0].utf8() else "" {
       "feature" => reader.add_feature(index + 1, words[1..])

@@ -26,6 +26,7 @@ pub data TooLarge { size: Size, limit: Limit }
 pub fn choose(source: Image, spare: Features, limit: Limit?) -> List<Bool> fails TooLarge {
   proved require source.is_well_formed() and spare.is_for(source)
   claim never panics
+  claim terminates
   claim if succeeds { result.size == spare.names.size }
 
   // With no limit, or if everything fits, nothing is left out.
@@ -142,6 +143,7 @@ fn size_of(source: Image, spare: Features, left_out: [Bool]) -> Size {
   packed_without(source, spare, left_out).size
 }
 
+// The bytes that `strip` saves for this choice, as main claims.
 pub fn packed_without(source: Image, spare: Features, left_out: [Bool]) -> List<u8> {
   proved require source.is_well_formed() and left_out.size == spare.names.size
 

@@ -75,6 +75,7 @@ fn load(file: cli.File) -> Original {
 fn load_features(given: cli.File?, source: Image) -> Features {
   proved require source.is_well_formed()
   claim if succeeds { result.is_for(source) }
+  claim if given is none { succeeds and result.names.is_empty() }
 
   file = given else return Features()
   contents = io.read(file.path(), max_bytes: image.max_file_size) catch e {
@@ -205,7 +206,7 @@ fn save_stripped(file: cli.File, options: Strip, fitting: Fitting) {
     }
   }
 
-  // Rule 9.
+  // Rule 9: a saved image is never over the limit.
   claim before save(_, _, saved) {
     if fitting.limit is some(limit) { saved.size <= limit.bytes }
   }
@@ -271,7 +272,7 @@ fn run(command: Command) {
 }
 
 fn main() -> u8 {
-  // Rule 7: the only write is a whole-file save, and never to a file that was read.
+  // Rule 7: the only write is a whole-file save, and never to the image that was read.
   claim never uses files except [files.read, file_changes.save_by_writer, file_changes.Writer.add]
   claim never uses file_changes.save_by_writer except [save]
   claim before file_changes.save_by_writer(target, _) {

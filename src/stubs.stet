@@ -1,8 +1,11 @@
 // Leaves features out of an image. `left_out` has a flag for each feature.
 import ./features { Features, Stub }
-import ./image { Image, Link, MethodId }
+import ./image { ClassId, Image, Link, MessageId, MethodId }
 import ./mark { Marks }
 import ./rows { Rows }
+import ./rules { answers }
+import ./same_answers { answers_as_before }
+import ./strip
 
 // Returns the stub that replaces a method, if one does.
 pub fn stub_for(spare: Features, left_out: [Bool], id: MethodId) -> read Stub? {
@@ -66,6 +69,41 @@ pub fn with_stubs(source: Image, spare: Features, left_out: [Bool]) -> Image {
   }
 
   Image { ..source, links, code }
+}
+
+// Rule 1: a class that's still live answers a message that's still live with the method that it did
+// in the original. That has its own code, or its stub's.
+pub proof fn stubs_keep_answers(
+  source: Image,
+  spare: Features,
+  left_out: [Bool],
+  class: ClassId,
+  message: MessageId,
+) {
+  require source.is_well_formed(), left_out.size == spare.names.size
+  claim if with_stubs(source, spare, left_out) returns stubbed
+      and strip.strip(stubbed) returns found
+      and found.marks.has(:class(class))
+      and found.marks.has(:message(message)) {
+    answers_as_before(found.plan, source, found.small, Int(class), Int(message))
+  }
+
+  if with_stubs(source, spare, left_out) returns stubbed {
+    bodies_dont_change_answers(source, stubbed, Int(class), Int(message))
+  }
+}
+
+proof fn bodies_dont_change_answers(source: Image, stubbed: Image, class: Int, message: Int) {
+  require identical(stubbed.classes, source.classes), identical(stubbed.methods, source.methods)
+  claim every method: Int {
+    answers(stubbed, class, message, method) == answers(source, class, message, method)
+  }
+
+  decreases class
+
+  if source.classes.get(class)?.parent is some(parent) and Int(parent) < class {
+    bodies_dont_change_answers(source, stubbed, Int(parent), message)
+  }
 }
 
 // The methods that leaving features out has changed.

@@ -14,7 +14,7 @@ spec fn Reader.name_count(self) -> Int {
     + @world.labels.size
 }
 
-spec fn keyword_of(line: [u8]) -> [u8] { line.word_list().first() else [] }
+pub spec fn keyword_of(line: [u8]) -> [u8] { line.word_list().first() else [] }
 
 spec fn count_of(lines: [[u8]], keyword: [u8]) -> Int {
   lines.count(line => keyword_of(line) == keyword)
@@ -83,7 +83,7 @@ spec fn end_offset(text: [u8]) -> Int? {
 }
 
 // Whether no line could be cut down to an `end` line, as one that began with `endless` could.
-spec fn has_no_false_end(text: [u8]) -> Bool {
+pub spec fn has_no_false_end(text: [u8]) -> Bool {
   every line in text.parts('\n') { not keyword_of(line).starts_with("end") }
 }
 
@@ -92,7 +92,7 @@ proof fn cut_keyword(line: [u8], size: Int) {
   claim keyword_of(line).starts_with(keyword_of(line[..size]))
 }
 
-proof fn cut_has_same_end(text: [u8], size: Int) {
+pub proof fn cut_has_same_end(text: [u8], size: Int) {
   require 0 <= size <= text.size
   claim if end_offset(text) is some(at) and has_no_false_end(text[..at]) {
     end_offset(text[..size]) is none or end_offset(text[..size]) == at
