@@ -862,3 +862,18 @@ test "the image and the report are as if the model's choice had always been stub
     }
   )
 }
+
+const table_features: Str = embed "../examples/spare.txt"
+const readme: Str = embed "../README.md"
+
+test "the README's example of features runs, and prints what it shows" with scenarios {
+  section = try readme.cut_text("## Fitting the controller").1
+  shown = section.cut_text("\n## ").0.lines().filter_map(line => line.strip_prefix("    "))
+  with_tool(() => {
+    write_file("examples/table.txt", table_listing)
+    write_file("examples/spare.txt", table_features)
+    write_file("tmp/small.img", "")
+    lines = run_command(shown[0].trim_prefix("tmp/winnow ")).stdout.lines().map(line => "{line}")
+    expect shown.size > 1 and shown[1..].all(line => line == "..." or lines.has(line))
+  })
+}
