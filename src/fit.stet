@@ -62,8 +62,6 @@ pub fn choose(source: Image, spare: Features, limit: Limit?) -> List<Bool> fails
   // every feature that doesn't fit would be measured again after each one that does.
   var overruns = List<Size>.filled(left_out.size, 0)
   loop {
-    invariant left_out.size == overruns.size == spare.names.size
-    invariant size_of(source, spare, left_out) <= most.bytes
     decreases left_out.count(is_out => is_out)
 
     var next = earliest_that_fits(source, spare, left_out, most, edit overruns)

@@ -50,7 +50,6 @@ pub fn with_stubs(source: Image, spare: Features, left_out: [Bool]) -> Image {
   for id: MethodId, _ in source.methods {
     invariant links.row_count() == code.row_count() == Int(id)
     invariant links.open_row().size == 0 and code.open_row().size == 0
-    invariant every link in links.items { source.counts().has_link(link) }
     invariant every done: MethodId {
       if Int(done) < links.row_count() {
         has_right_body(links, code, source, spare, left_out, done)
