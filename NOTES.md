@@ -1,12 +1,12 @@
 # Notes
 
 ## Open questions
-None.
+- **Should `--short-names` rename a message that live code may build?** The ticket renames every message, but rule 3 keeps such a name's spelling, and the ticket doesn't mention it. Code is never changed, so it would still put `lamp_1` together, and find no such message. For now rule 3 wins: those names stay as they are, and take their full room in every size.
 
 ## Rules that must always hold
 1. Every live class answers every live message with the same method as before, including inherited ones, or with that method's stub if its feature is left out.
 2. A method stays only if a live object could receive it and live code could ask for it, or if live code calls it explicitly. So one that's overridden for all live receivers goes, unless it's called.
-3. Every name that live code says it may build at run time stays, with its spelling and its methods.
+3. Every name that live code says it may build at run time stays, with its spelling and its methods, even with `--short-names`.
 4. Renumbering never changes what anything refers to, and never touches code or data.
 5. Each method that stays has a true explanation, which leads back to the controller.
 6. A damaged image is refused, and never crashes the command.
@@ -14,6 +14,8 @@ None.
 8. A listing or a features file that's cut at any byte is either refused or gives just what the whole one gives.
 9. A saved image is never over `--limit`, and no feature is left out that could go back alone and still fit.
 10. Only a left-out feature's methods are altered. Each becomes a stub, with the given code and an empty list, and rules 2 to 5 apply as if it had always been one.
+11. With the same features left out, `--short-names` changes nothing but names. The same things stay, with the same numbers, lists, slots, code and data.
+12. An image with short names is a good image, which every command reads like any other.
 
 ## Other rules
 - An image has two forms: a listing that people write, and a packed image, which the controller's loader has to follow.
@@ -24,6 +26,8 @@ None.
 - `strip` and `why` give the first of these: a bad command line; an image that can't be read or has a mistake; the same for the features file; a method that `why` can't find; nothing fits; a refusal of `-o`.
 - A feature with no stub is reported at its `feature` line, and a repeated method or name at the repeat.
 - A features file may come through a pipe, and that doesn't stop `-o` from replacing an old output. `-o` won't replace the features file, since it isn't a packed image.
+- With `--short-names`, the messages that no live code may build take `a`, `b` and so on in the order of their new numbers, passing over any name that a built one has. A built one doesn't use up a short name. A `builds` line in a method that's dropped, lost or stubbed counts for nothing.
+- With `--short-names`, every size of a stripped image is its size with short names, even if that's larger. All that's printed uses the input's names.
 - A class has at most one parent, and there may be several classes with none.
 - A live message that a live class doesn't understand isn't an error, and has no fallback. If the controller has a handler for that, it has to list it under `sends`.
 - `calls` names the class that defines the method, and not one that inherits it. It makes neither that class nor that message live.
