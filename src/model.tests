@@ -218,6 +218,50 @@ pub fn left_out_of(count: Int, limit: Int, size_of: fn([Bool]) -> Int) -> List<B
   left_out
 }
 
+// The first `count` words of these letters, shortest first and then in alphabetical order.
+fn words_of(letters: Str, count: Int) -> List<Text> {
+  var words: List<Text> = [""], stem = 0
+  while words.size <= count {
+    for letter in letters.chars { words.push("{words[stem]}{letter}") }
+    stem += 1
+  }
+
+  copy words[1..count + 1]
+}
+
+const small_letters = "abcdefghijklmnopqrstuvwxyz"
+
+// Gives about half of the messages names that are short already, and that others might be given.
+pub fn with_odd_names(seed: Int, source: Image) -> Image {
+  var rng = random.new(seed + 2), made = source
+  var odd = words_of(small_letters, source.messages.size) + ["_", "7", "A"]
+  rng.shuffle(edit odd)
+  for index, name in odd[..source.messages.size] {
+    if rng.chance(0.5) { made.messages[index] = name }
+  }
+
+  made
+}
+
+// What `--short-names` makes of an image that's been stripped.
+pub fn with_short_names(stripped: Image) -> Image {
+  var links = copy stripped.roots, made = stripped
+  for method in 0..stripped.methods.size { links.extend(stripped.links.row(method)) }
+
+  built =
+    links.filter_map(link => if link is :builds(id) { copy stripped.messages[id] } else { none })
+  var unused = words_of(small_letters, stripped.messages.size).filter(word => not built.has(word))
+  for edit name in made.messages {
+    if not built.has(name) { name = unused.remove(0) }
+  }
+
+  for index, word in words_of(small_letters.upper_ascii(), stripped.classes.size) {
+    made.classes[index].name = word
+  }
+
+  made
+}
+
 test "some generated worlds keep hundreds of each thing, and drop some of each too" {
   expect List.filled_by(40, index => random_image(50 * index + 49)).any(source => {
     live = live_in(source)
