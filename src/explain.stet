@@ -5,6 +5,7 @@ import ./features { Features }
 import ./fit
 import ./image { ClassId, Image, MessageId, MethodId, World }
 import ./mark { Actor, Marks, Step, Thing }
+import ./names { Naming }
 import ./rules { is_reason }
 import ./stubs { Losses }
 
@@ -64,6 +65,7 @@ pub fn report<E>(
 pub fn choices<E>(
   source: Image,
   spare: Features,
+  naming: Naming,
   left_out: [Bool],
   marks: Marks,
   add: fn(Str) fails E,
@@ -82,7 +84,7 @@ pub fn choices<E>(
       continue
     }
 
-    size = fit.size_if_reversed(source, spare, left_out, feature)
+    size = fit.size_if_reversed(source, spare, naming, left_out, feature)
     if left_out[feature] {
       add("feature {name}: left out, {size} bytes with it\n")
     } else {

@@ -19,10 +19,10 @@ test "the choice is the model's, at every limit where it could change" {
     wishes = model.random_features(seed, source)
     spare = features.read(model.features_file(source, wishes), source)
     sizes = all_sizes(source, wishes)
-    expect choose(source, spare, none) == List.filled(wishes.size, false)
+    expect choose(source, spare, :long, none) == List.filled(wishes.size, false)
     for bytes in Set.of(sizes.values().flat_map(size => [size - 1, size])) {
       expected = model.left_out_of(wishes.size, bytes, tried => sizes[tried])
-      found = choose(source, spare, Limit { bytes }) catch e {
+      found = choose(source, spare, :long, Limit { bytes }) catch e {
         expect expected is none and e.size == sizes[List.filled(wishes.size, true)]
         continue
       }
@@ -64,8 +64,8 @@ fn chosen_with_room(room: Int, sizes: [(Int, Int)]) -> List<Bool> {
 
   source = listing.read("{text}{calls}end").image
   spare = features.read("{wishes}end", source)
-  bytes = size_of(source, spare, List.filled(sizes.size, true)) + room
-  choose(source, spare, Limit { bytes })
+  bytes = size_of(source, spare, :long, List.filled(sizes.size, true)) + room
+  choose(source, spare, :long, Limit { bytes })
 }
 
 test "the room that a large stub gives up goes to the earliest feature that can use it" {

@@ -9,6 +9,7 @@ import ./fit { Limit }
 import ./image { Image, World }
 import ./listing
 import ./mark
+import ./names { Naming }
 import ./packed
 import ./show
 import ./strip { Stripped }
@@ -34,6 +35,11 @@ data Pack {
 data Fitting {
   limit: Limit?,        // the most that the stripped image may have
   features: cli.File?,  // what may be left out to fit, most wanted first
+  short_names: Bool,    // name the saved messages a, b, c and the classes A, B, C
+}
+
+fn Fitting.naming(self) -> Naming {
+  if @short_names { :short } else { :long }
 }
 
 Command is cli.Cli
@@ -170,10 +176,10 @@ fn print(write: fn(fn([u8]) fails io.Error) fails io.Error) {
   }
 }
 
-fn choose(original: Original, spare: Features, limit: Limit?) -> List<Bool> {
+fn choose(original: Original, spare: Features, fitting: Fitting) -> List<Bool> {
   proved require original.world.is_well_formed() and spare.is_for(original.world.image)
 
-  fit.choose(original.world.image, spare, limit) catch e {
+  fit.choose(original.world.image, spare, fitting.naming(), fitting.limit) catch e {
     how = if spare.names.is_empty() { "" } else { " with every feature left out" }
     message = "{original.file.text()} strips to {e.size} bytes{how}, and the limit is {e.limit}"
     fail Failure { trouble: :too_large, message }
@@ -190,17 +196,18 @@ fn stubbed_world(world: World, spare: Features, left_out: [Bool]) -> World? {
 
 fn save_stripped(file: cli.File, options: Strip, fitting: Fitting) {
   // Success means that it's saved, and what's saved is the result of stripping what was read, with
-  // stubs for the features that had to be left out.
+  // stubs for the features that had to be left out, and with short names if they were asked for.
   claim if succeeds { save(out: options.out) returned _ }
   claim before save(_, _, saved) {
     any load returned loaded {
       any load_features(given, _) returned wanted {
-        any fit.choose(whole, offered, limit) returned choice {
+        any fit.choose(whole, offered, naming, limit) returned choice {
           identical(given, fitting.features)
             and identical(whole, loaded.world.image)
             and identical(offered, wanted)
+            and (naming is :short) == fitting.short_names
             and limit == fitting.limit
-            and saved == fit.packed_without(whole, offered, choice)
+            and saved == fit.packed_without(whole, offered, naming, choice)
         }
       }
     }
@@ -214,19 +221,20 @@ fn save_stripped(file: cli.File, options: Strip, fitting: Fitting) {
   original = load(file)
   source = original.world.image
   spare = load_features(fitting.features, source)
-  left_out = choose(original, spare, fitting.limit)
+  left_out = choose(original, spare, fitting)
   stubbed = stubbed_world(original.world, spare, left_out)
   world = stubbed else original.world
   Stripped { marks, plan, small } = strip.strip(world.image)
-  contents = packed.encode(small)
+  named = names.apply(fitting.naming(), small)
+  contents = packed.encode(named)
 
   // This comes first, so that the image is saved even if the report is piped to `head`.
   save(original, options.out, contents)
   losses = stubs.losses(source, spare, left_out, marks)
   print(add => {
     explain.report(world, marks, plan, losses, options.dropped, line => add(line))
-    explain.choices(source, spare, left_out, marks, line => add(line))
-    add(explain.summary(source, small, packed.encode(source).size, contents.size))
+    explain.choices(source, spare, fitting.naming(), left_out, marks, line => add(line))
+    add(explain.summary(source, named, packed.encode(source).size, contents.size))
   })
 }
 
@@ -251,7 +259,7 @@ fn why(file: cli.File, name: Str, fitting: Fitting) {
   id = source.find_method(name)
     else fail Failure { trouble: :bad_request, message: "{file.text()} has no method {name}" }
 
-  left_out = choose(original, spare, fitting.limit)
+  left_out = choose(original, spare, fitting)
   stubbed = stubbed_world(original.world, spare, left_out)
   world = stubbed else original.world
   marks = mark.mark(world.image)

@@ -1,9 +1,21 @@
 // Gives a stripped image short names. Everything refers by number, so nothing else has to change.
 import ./image { Image, Link, MessageId }
 
+// Which names a stripped image is saved with.
+pub type Naming = long | short
+
+pub fn apply(naming: Naming, take small: Image) -> Image {
+  proved require small.is_well_formed()
+
+  match naming {
+    :long => small
+    :short => shorten(small)
+  }
+}
+
 // Renames every class, and every message but those that the image's code may build. Code is never
 // changed, so it would go on building the old spelling (rule 3).
-pub fn shorten(take small: Image) -> Image {
+fn shorten(take small: Image) -> Image {
   proved require small.is_well_formed()
 
   shorten_messages(edit small.messages, built_messages(small))
