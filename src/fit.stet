@@ -76,7 +76,7 @@ pub fn choose(source: Image, spare: Features, naming: Naming, limit: Limit?) -> 
 
     feature = next else return left_out
     left_out[feature] = false
-    lower_overruns(source, spare, feature, edit overruns)
+    lower_overruns(source, spare, naming, feature, edit overruns)
   }
 }
 
@@ -114,18 +114,28 @@ fn earliest_that_fits(
   none
 }
 
-// Putting a feature back only adds to what stays, so no packed number or list gets shorter. The one
-// way in which it can make room is by replacing a stub with a method that's smaller.
-fn lower_overruns(source: Image, spare: Features, put_back: Size, edit overruns: [Size]) {
+// Putting a feature back only adds to what stays, so no packed number or list gets shorter. It can
+// only make room by replacing a stub with a method that's smaller, or by building a name that's
+// shorter than the short one that it had.
+fn lower_overruns(
+  source: Image,
+  spare: Features,
+  naming: Naming,
+  put_back: Size,
+  edit overruns: [Size],
+) {
   proved require source.is_well_formed() and spare.is_for(source)
 
+  lower_by(names.most_freed_by_building(naming, source), edit overruns)
   for id, stub in spare.stubs {
     if stub.feature != put_back { continue }
     freed = packed.code_size(stub.code) - packed.code_size(source.code.row(Int(id)))
-    if freed > 0 {
-      for edit overrun in overruns { overrun = max(overrun - freed, 0) }
-    }
+    if freed > 0 { lower_by(freed, edit overruns) }
   }
+}
+
+fn lower_by(freed: Size, edit overruns: [Size]) {
+  for edit overrun in overruns { overrun = max(overrun - freed, 0) }
 }
 
 // The size of the stripped image if the choice for this one feature went the other way.

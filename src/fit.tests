@@ -2,27 +2,30 @@ import ./listing
 import ./model
 
 // The size of the stripped image for every choice that there is.
-fn all_sizes(source: Image, wishes: [model.Feature]) -> Map<List<Bool>, Size> {
+fn all_sizes(source: Image, wishes: [model.Feature], naming: Naming) -> Map<List<Bool>, Size> {
   var sizes = Map<List<Bool>, Size>()
   for bits in 0..1 << wishes.size {
     left_out = List.filled_by(wishes.size, index => (bits >> index) % 2 == 1)
-    sizes[left_out] = packed.encode(strip.strip(model.stubbed(source, wishes, left_out)).small).size
+    small = strip.strip(model.stubbed(source, wishes, left_out)).small
+    sizes[left_out] =
+      packed.encode(if naming is :short { model.with_short_names(small) } else { small }).size
   }
 
   sizes
 }
 
 test "the choice is the model's, at every limit where it could change" {
+  naming = each(Naming.all)
   var partial = 0
   for seed in 0..1000 {
-    source = model.random_image(seed)
+    source = model.with_odd_names(seed, model.random_image(seed))
     wishes = model.random_features(seed, source)
     spare = features.read(model.features_file(source, wishes), source)
-    sizes = all_sizes(source, wishes)
-    expect choose(source, spare, :long, none) == List.filled(wishes.size, false)
+    sizes = all_sizes(source, wishes, naming)
+    expect choose(source, spare, naming, none) == List.filled(wishes.size, false)
     for bytes in Set.of(sizes.values().flat_map(size => [size - 1, size])) {
       expected = model.left_out_of(wishes.size, bytes, tried => sizes[tried])
-      found = choose(source, spare, :long, Limit { bytes }) catch e {
+      found = choose(source, spare, naming, Limit { bytes }) catch e {
         expect expected is none and e.size == sizes[List.filled(wishes.size, true)]
         continue
       }
@@ -36,17 +39,18 @@ test "the choice is the model's, at every limit where it could change" {
 }
 
 test "putting a feature back frees no more than the overruns allow for" {
+  naming = each(Naming.all)
   for seed in 0..1000 {
-    source = model.random_image(seed)
+    source = model.with_odd_names(seed, model.random_image(seed))
     wishes = model.random_features(seed, source)
     spare = features.read(model.features_file(source, wishes), source)
-    sizes = all_sizes(source, wishes)
+    sizes = all_sizes(source, wishes, naming)
     for left_out, size in sizes {
       for feature, is_out in left_out {
         if not is_out { continue }
         var after = copy left_out, overruns: List<Size> = [size]  // as if the limit were 0
         after[feature] = false
-        lower_overruns(source, spare, feature, edit overruns)
+        lower_overruns(source, spare, naming, feature, edit overruns)
         expect overruns[0] <= sizes[after]
       }
     }
@@ -78,4 +82,30 @@ test "the room that a large stub gives up goes to the earliest feature that can 
 test "if it's too large with every feature left out, no other choice is tried" {
   expect chosen_with_room(-1, [(1, 11), (21, 1)]) fails TooLarge { .. }
   expect chosen_with_room(-1, [(1, 11), (10, 1)]) == [false, false]
+}
+
+// Among 800 messages, the ten whose names are digits each save two bytes by being built, and their
+// links take one. So the second feature makes room, which the first and the third both want.
+test "the room that built names give up goes to the earliest feature that can use it" {
+  digits = "0 1 2 3 4 5 6 7 8 9"
+  source = listing.read("""
+    messages {digits}
+    controller
+      sends {digits} {List.filled_by(790, index => "m{index}").join(" ")}
+      calls A.m0 A.m1 A.m2
+    class A
+      method m0
+        code {"00".repeat(11)}
+      method m1
+        builds {digits}
+        code 00
+      method m2
+        code {"00".repeat(11)}
+    end
+    """).image
+  wishes = List.filled_by(3, index => "feature f{index}\nstub A.m{index} 78\n").join("")
+  spare = features.read("{wishes}end", source)
+  bytes = size_of(source, spare, :short, [true, true, true])
+  expect size_of(source, spare, :short, [true, false, true]) == bytes - 10
+  expect choose(source, spare, :short, Limit { bytes }) == [false, false, true]
 }

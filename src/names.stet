@@ -23,6 +23,19 @@ fn shorten(take small: Image) -> Image {
   small
 }
 
+// However `source` is stripped, its names lose at most this many bytes when more of them are built.
+// A name that's built gives up a short one, which may have been the longer of the two.
+pub fn most_freed_by_building(naming: Naming, source: Image) -> Size {
+  proved require source.is_well_formed()
+
+  if naming is :long { return 0 }
+
+  longest = short_name(source.messages.size, 'a').size
+  var freed: Size = 0
+  for id in built_messages(source) { freed += max(longest - source.messages[id].size, 0) }
+  freed
+}
+
 // The messages that the controller or any method may build.
 fn built_messages(source: Image) -> Set<MessageId> {
   var built = Set<MessageId>()
