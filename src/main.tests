@@ -1113,3 +1113,65 @@ test "pack and show don't take --short-names" with scenarios {
     expect ended.stdout == "" and read_file_bytes("out") is none
   })
 }
+
+// A report's lines about methods, without those about features and the totals.
+fn method_lines(report: Str) -> List<Text> {
+  report.lines().filter(line => line.contains("): ")).map(line => "{line}")
+}
+
+test "with the same features left out, short names change only names and sizes" with scenarios {
+  with_tool(
+    () => for seed in 0..200 {
+      source = model.with_odd_names(seed, model.random_image(seed))
+      wishes = model.random_features(seed, source)
+      write_file("full.img", packed.encode(source))
+      write_file("spare.txt", model.features_file(source, wishes))
+      var rng = random.new(seed)
+      limit = short_bytes(source, wishes, List.filled_by(wishes.size, _ => rng.chance(0.7))).size
+      options = "--short-names --features spare.txt --limit {limit}"
+      ended = run_command("strip full.img -o out --dropped {options}")
+      left_out = model.left_out_of(
+        wishes.size,
+        limit,
+        tried => short_bytes(source, wishes, tried).size,
+      ) else {
+        size = short_bytes(source, wishes, List.filled(wishes.size, true)).size
+        expect ended.exit_code == 4 and ended.stderr.contains("strips to {size} bytes")
+        continue
+      }
+
+      saved = short_bytes(source, wishes, left_out)
+      expect read_file_bytes("out") == saved
+      expect ended.stdout.ends_with("bytes     {packed.encode(source).size} -> {saved.size}\n")
+
+      var stubbed = List<MethodId>()
+      for index, wish in wishes {
+        var other = copy left_out
+        other[index] = not other[index]
+        size = short_bytes(source, wishes, other).size
+        if left_out[index] {
+          stubbed.extend(wish.keys())
+          expect ended.stdout.contains("feature f{index}: left out, {size} bytes with it\n")
+        } else if not ended.stdout.contains("feature f{index}: unused\n") {
+          expect ended.stdout.contains("feature f{index}: kept, {size} bytes without it\n")
+        }
+      }
+
+      write_file("by_hand.img", packed.encode(model.stubbed(source, wishes, left_out)))
+      plain = run_command("strip by_hand.img -o plain --dropped").stdout
+      expected = reworded(plain.lines(), source, stubbed)
+      expect method_lines(ended.stdout) == expected
+
+      // `why` gives each method the fate that the report does.
+      for index, line in expected.first_items(5) {
+        name = source.method_name(MethodId(index))
+        expect run_command("why full.img {name} {options}").stdout
+          .starts_with("{name} is {line.cut(' ').0}:")
+      }
+    }
+  )
+}
+
+fn short_bytes(source: Image, wishes: [model.Feature], left_out: [Bool]) -> List<u8> {
+  packed.encode(model.with_short_names(strip.strip(model.stubbed(source, wishes, left_out)).small))
+}
