@@ -134,7 +134,9 @@ fn lower_overruns(
   }
 }
 
-fn lower_by(freed: Size, edit overruns: [Size]) {
+fn lower_by(freed: Int, edit overruns: [Size]) {
+  proved require freed >= 0
+
   for edit overrun in overruns { overrun = max(overrun - freed, 0) }
 }
 
