@@ -132,7 +132,6 @@ fn shorten_messages(edit messages: [Text], built: Set<MessageId>) {
 
   var taken = Set<Text>()
   for id in built {
-    invariant taken.size + _rest.size() <= built.size
     invariant every done in built { _rest.has(done) or taken.has(messages[Int(done)]) }
 
     taken.add(messages[Int(id)])
@@ -141,7 +140,6 @@ fn shorten_messages(edit messages: [Text], built: Set<MessageId>) {
   var next: Size = 0
   for index in 0..messages.size {
     invariant next + taken.size <= index + built.size
-    invariant every id in built { messages[Int(id)] == (old messages)[Int(id)] }
     invariant every i in 0..messages.size {
       if i < index or built.has(MessageId(i)) { is_used(messages[i], next, taken) }
     }
@@ -194,7 +192,6 @@ fn short_name(number: Size, first: Initial) -> Text {
   var name = "", left = number + 1
   while left > 0 {
     invariant spelling(left, first) + name.bytes == spelling(number + 1, first)
-    invariant name.size + left <= number + 1
 
     var letter = ""
     letter.push(first + u8((left - 1) % 26))

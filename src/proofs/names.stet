@@ -14,13 +14,9 @@ pub proof fn built_names_are_saved(source: Image, naming: Naming, actor: Actor, 
   if strip.strip(source) returns found
       and does(source, actor, :builds(id), thing => found.marks.has(thing))
       and found.plan.messages.new_numbers[Int(id)] is some(now) {
-    link = Link.builds(MessageId(now))
-    match actor {
-      :controller => { prove found.small.roots.has(link) }
-      :method(method) => {
-        prove found.plan.keeps(:method(method))
-        prove found.small.links.at(found.plan.methods.of(u32(method))).has(link)
-      }
+    if actor is :method(method) {
+      prove found.plan.keeps(:method(method))
+      prove found.small.links.at(found.plan.methods.of(u32(method))).has(:builds(MessageId(now)))
     }
 
     prove may_build(found.small, MessageId(now))
