@@ -42,3 +42,10 @@ cmp small.img expected.img
 cat spare.txt | "$PROGRAM" strip world.txt -o small.img --features /dev/stdin --limit "$limit" > again
 cmp small.img expected.img
 cmp again report
+
+# With short names, the same features go back, into the room that they then need.
+"$PROGRAM" strip expected.img -o short.img --short-names > report
+limit=$(($(wc -c < short.img)))
+timeout 20 "$PROGRAM" strip world.txt -o small.img --short-names --features spare.txt \
+  --limit "$limit" > report
+cmp small.img short.img

@@ -71,3 +71,26 @@ BEGIN {
   }
 }' | check "methods   $((3 * n)) -> $n"
 "$PROGRAM" show small.img | sed 's/^ *//; /^$/d' | cmp - expected.txt
+
+# With short names, that world differs only in its classes and in the messages that aren't built.
+awk 'function short(number, first,  name) {
+  for (number++; number > 0; number = int((number - 1) / 26)) {
+    name = sprintf("%c", first + (number - 1) % 26) name
+  }
+  return name
+}
+$1 != "code" && $1 != "data" {
+  rest = $0
+  $0 = ""
+  while (match(rest, /[mC][0-9]+/)) {
+    first = substr(rest, RSTART, 1) == "m" ? 97 : 65
+    $0 = $0 substr(rest, 1, RSTART - 1) short(substr(rest, RSTART + 1, RLENGTH - 1), first)
+    rest = substr(rest, RSTART + RLENGTH)
+  }
+  $0 = $0 rest
+}
+{ print }' expected.txt > renamed.txt
+"$PROGRAM" strip world.txt -o short.img --short-names > report
+"$PROGRAM" pack renamed.txt -o expected.img
+cmp short.img expected.img
+"$PROGRAM" show short.img | sed 's/^ *//; /^$/d' | cmp - renamed.txt
