@@ -866,8 +866,8 @@ test "the image and the report are as if the model's choice had always been stub
 const table_features: Str = embed "../examples/spare.txt"
 const readme: Str = embed "../README.md"
 
-test "the README's example of features runs, and prints what it shows" with scenarios {
-  section = try readme.cut_text("## Fitting the controller").1
+test "the README's examples of fitting run, and print what they show" with scenarios {
+  section = try readme.cut_text(each("## Fitting the controller", "## Short names")).1
   shown = section.cut_text("\n## ").0.lines().filter_map(line => line.strip_prefix("    "))
   with_tool(() => {
     write_file("examples/table.txt", table_listing)
