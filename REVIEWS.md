@@ -43,3 +43,55 @@ README.md or NOTES.md names each of these gaps. I tried them on examples/table.t
 - A listing, a features file and a packed image, each cut at every byte. Only the loss of the last line feed was accepted.
 - Links, named pipes, piping into itself, a full or closed standard output, an original moved to the output's name during a run, and two strips to one output.
 - A chain of a million classes and two million methods, which stripped with short names in 5 s. I didn't go near the 4 GiB limit.
+
+## 2027-01-09, at ede2909
+I looked where the review above didn't. I found two small bugs, and neither could touch a table of a controller's size. The code hasn't changed since that review, so its bug is still open.
+
+### Bug: near 4 GiB, the command saves an image that it can't read
+This image is the largest that's allowed. It has a chain of 27 classes with one-character names, and one object with a great deal of data. Stripping it takes 16 GB of memory.
+
+    python3 - <<'END'
+    import zlib
+    b = b'\x89WNW\1\0\x1b\0\1'
+    for i, c in enumerate(b'abcdefghijklmnopqrstuvwxyz0'): b += bytes([1, c, i, 0])
+    b += b'\x1a\0\xfd\xfe\xff\xff\x0f' + bytes(2**32 - 131) + b'\1\4'
+    open('max.img', 'wb').write(b + zlib.crc32(b).to_bytes(4, 'little'))
+    END
+    tmp/main strip max.img -o out.img --short-names
+    tmp/main show out.img
+
+**The right answer** is to refuse the strip, or to read its result. The ticket and rule 12 say that every command reads an image with short names.
+
+**What it did:** `strip` exited with 0 and printed `bytes     4294967295 -> 4294967296`. Then `show` exited with 2, and said `out.img: it's too large`.
+
+`pack` does the same with no option. Given a 2.2 GB listing whose controller sends message number 262,144 about 1.07 billion times, it exited with 0 and saved 4,297,986,069 bytes, which `show` refused.
+
+### Bug: the size before the arrow isn't always the packed input's
+This empty image has 29 bytes, since its numbers are padded to four bytes, as another tool might write them. The format doesn't forbid that, and every command accepts it.
+
+    python3 - <<'END'
+    import zlib
+    b = b'\x89WNW\1' + b'\x80\x80\x80\0' * 5
+    open('padded.img', 'wb').write(b + zlib.crc32(b).to_bytes(4, 'little'))
+    END
+    tmp/main strip padded.img -o out.img
+
+**The right answer** is `bytes     29 -> 14`, or to refuse the image. The ticket says that the figure before the arrow is the input's.
+
+**What it did:** it printed `bytes     14 -> 14`. So an input can look as if it fits the controller already when it doesn't. The saved image and its size were right, and winnow never writes padded numbers itself.
+
+### For the owner to decide
+README.md or NOTES.md names each of these gaps, and the list above doesn't. I tried them on examples/table.txt, and each exits with 0 and no warning.
+
+6. **Commenting out just a `method` line changes a live method.** With `// method lamp_test`, that method's list and code are added to `Lamps.lamp_2`, whose saved code goes from 4 bytes to 9. Should a list line be refused once its method has code?
+7. **A `builds` line that's unfinished drops the methods that it was there to keep.** With `builds` alone, or the prefix `builds lamp_`, both lamp methods go. A list of live messages that no class defines, as in 3, would show the prefix. Should an empty `builds` be refused?
+8. **A feature that's listed above the one it's reached through can be lost, and is then called `unused`.** List `score` (stub `Table.add_score:`) above `bumpers` (stub `Bumper.hit`), with `--limit 243`. The image has neither, at 205 bytes, and the report says `feature score: unused`. In the other order, `bumpers` stays, at 243 bytes. Should a feature whose methods are `lost` be called lost too?
+9. **A handler for messages that aren't understood goes** unless it's listed under `sends`. An added `Object.doesNotUnderstand:` was dropped, which the report only mentions with `--dropped`.
+
+### What I tried
+- **The wording, which the last review didn't check.** A new, separate model ran on 87,508 generated worlds with features and a limit, half with short names, from both forms and with stubs larger and smaller than their methods. All 1.1 million method lines had true reasons. In 342,261 answers from `why`, each step was true and rested on earlier ones, none was spare, and they agreed with the report. The saved bytes and the feature lines agreed too.
+- **Packed images that winnow didn't write:** 15,000 damaged ones with correct checksums, and numbers at and past 64 bits. Each was refused, or survived `show`, `pack` and `strip`.
+- **The limit.** An image of 4 GiB less a byte came through `pack` and a plain `strip` unchanged, in 20 s or less. An endless input was refused.
+- **Large shapes:** 1,500 classes that each override 1,500 methods, with all 2.25 million in the features file; a `why` of four million lines; 500,000 subclasses that each override one method; a million built names that are all short already; and a line of 100 MB. None took over 6 s. Fifty features, arranged to provoke the earlier bug on 20,000 methods, took 3.8 s.
+- **Failing saves:** a file size limit, running out of memory, and 60 runs that were sent a signal once the save had begun, of which 17 died. The output was always the old image or the new one, and the next save removed the temporary file.
+- **The command line and paths:** repeated, joined and misspelled options, odd limits, arguments in the wrong place, both inputs through one pipe, and the order of errors. Outputs with odd or 255-byte names, through dangling or looping links, and through `..` after a link. I ran as root, so I couldn't try files that may not be read or written.
