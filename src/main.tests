@@ -1175,3 +1175,15 @@ test "with the same features left out, short names change only names and sizes" 
 fn short_bytes(source: Image, wishes: [model.Feature], left_out: [Bool]) -> List<u8> {
   packed.encode(model.with_short_names(strip.strip(model.stubbed(source, wishes, left_out)).small))
 }
+
+test "the report points to a mistyped message" with scenarios {
+  (right, typo, line) = each(
+    ("sends hit", "sends hti", "undefined #hti: Table.switch_closed: sends #hti"),
+    ("builds lamp_1 lamp_2", "builds lamp_", "undefined #lamp_: Lamps.light: may build #lamp_"),
+  )
+  with_tool(() => {
+    write_file("table.txt", table_listing.replace(right, typo))
+    ended = run_command("strip table.txt -o small.img")
+    expect ended.exit_code == 0 and ended.stdout.contains("\n{line}\nmethods   18 -> ")
+  })
+}
