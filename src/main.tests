@@ -11,6 +11,7 @@ import system { FakeDisk, FakeEnv }
 import tasks
 import ./image { MethodId }
 import ./model
+import ./printed
 
 const table_listing: [u8] = embed "../examples/table.txt"
 
@@ -1186,4 +1187,47 @@ test "the report points to a mistyped message" with scenarios {
     ended = run_command("strip table.txt -o small.img")
     expect ended.exit_code == 0 and ended.stdout.contains("\n{line}\nmethods   18 -> ")
   })
+}
+
+// Adds a live class with an empty method for each of these messages, so that `why` explains them.
+fn with_probe(source: Image, messages: [Text]) -> Text {
+  methods = messages.map(name => "method {name}\n").join("")
+  shown = printed.listing_of(World { image: source })
+  "{shown.trim_suffix("end\n")}controller\ncreates Probe\nclass Probe\n{methods}end\n"
+}
+
+test "the undefined messages are the live ones that no class defines" with scenarios {
+  var found = 0, hidden_by_stubs = 0
+  with_tool(
+    () => for seed in 0..300 {
+      source = model.random_image(seed)
+      wishes = model.random_features(seed, source)
+      limit = stripped_bytes(model.stubbed(source, wishes, List.filled(wishes.size, true))).size
+      left_out = model.left_out_of(
+        wishes.size,
+        limit,
+        tried => stripped_bytes(model.stubbed(source, wishes, tried)).size,
+      ) else panic("it fits with every feature left out")
+      by_hand = model.stubbed(source, wishes, left_out)
+      undefined = model.undefined_in(by_hand)
+
+      write_file("full.img", packed.encode(source))
+      write_file("spare.txt", model.features_file(source, wishes))
+      report = run_command("strip full.img -o out --features spare.txt --limit {limit}").stdout
+      lines = report.lines().filter(line => line.starts_with("undefined"))
+      expect lines.size == undefined.size
+
+      write_file("probe.txt", with_probe(by_hand, undefined))
+      for index, name in undefined {
+        reason = lines[index].trim_prefix("undefined #{name}: ")
+        expect reason != lines[index] and reason.ends_with(" #{name}")
+        expect run_command("why probe.txt Probe.{name}").stdout.contains("\n  {reason}\n")
+      }
+
+      found += undefined.size
+      hidden_by_stubs += model.undefined_in(source).size - undefined.size
+    }
+  )
+
+  expect found > 100 and hidden_by_stubs > 10
 }

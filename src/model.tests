@@ -148,6 +148,13 @@ pub fn live_in(source: Image) -> Live {
   }
 }
 
+// The names of the live messages that no class defines, in order of their numbers.
+pub fn undefined_in(source: Image) -> List<Text> {
+  var ids = live_in(source).messages.keys()
+  for method in source.methods { ids.retain(id => id != method.message) }
+  ids.sorted_by(id => Int(id)).map(id => copy source.messages[id])
+}
+
 // A feature is the code of each of its stubs. The first is called f0, the next f1, and so on.
 pub type Feature = Map<MethodId, List<u8>>
 
