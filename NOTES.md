@@ -16,6 +16,7 @@
 10. Only a left-out feature's methods are altered. Each becomes a stub, with the given code and an empty list, and rules 2 to 5 apply as if it had always been one.
 11. With the same features left out, `--short-names` changes nothing but names. The same things stay, with the same numbers, lists, slots, code and data.
 12. An image with short names is a good image, which every command reads like any other.
+13. The report names every live message that no class defines, and no other message, as `undefined`.
 
 ## Other rules
 - An image has two forms: a listing that people write, and a packed image, which the controller's loader has to follow.

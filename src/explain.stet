@@ -61,6 +61,49 @@ pub fn report<E>(
   }
 }
 
+// Passes `add` a line for each live message that no class defines, since it's likely to be a typo.
+pub fn undefined<E>(world: World, marks: Marks, add: fn(Str) fails E) {
+  proved require is_marked(world, marks)
+
+  for id in undefined_messages(world.image, marks) {
+    var line = "undefined #{world.image.messages[id]}: "
+    add_step(edit line, world, step_for(marks, :message(id)))
+    line.add("\n")
+    add(line)
+  }
+}
+
+fn undefined_messages(source: Image, marks: Marks) -> List<MessageId> {
+  proved require identical(marks.source, source)
+
+  // Rule 13.
+  claim every id: MessageId {
+    result.has(id)
+      == (marks.has(:message(id)) and every method in source.methods { method.message != id })
+  }
+
+  var is_defined = List.filled(source.messages.size, false)
+  for index, method in source.methods {
+    invariant every message, is_seen in is_defined {
+      is_seen == any done in 0..index { Int(source.methods[done].message) == message }
+    }
+
+    is_defined[Int(method.message)] = true
+  }
+
+  var found = List<MessageId>()
+  for id: MessageId, _ in source.messages {
+    invariant every other: MessageId {
+      found.has(other)
+        == (Int(other) < Int(id) and marks.has(:message(other)) and not is_defined[Int(other)])
+    }
+
+    if marks.is_live(:message(id)) and not is_defined[Int(id)] { found.push(id) }
+  }
+
+  found
+}
+
 // Passes `add` a line for each feature. `source` has no stubs, and `marks` are those with them.
 pub fn choices<E>(
   source: Image,

@@ -60,7 +60,7 @@ test "the totals are those of the file that was read and the one that was saved"
       saved = read_file_bytes("small.img") else panic("nothing was saved")
       (small, live) = (packed.decode(saved), model.live_in(source))
       expect small.methods.size == live.methods.size and small.objects.size == live.objects.size
-      expect lines[small.methods.size..] == [
+      expect lines[small.methods.size + model.undefined_in(source).size..] == [
         "methods   {source.methods.size} -> {small.methods.size}",
         "classes   {source.classes.size} -> {small.classes.size}",
         "objects   {source.objects.size} -> {small.objects.size}",
@@ -853,12 +853,14 @@ test "the image and the report are as if the model's choice had always been stub
       }
 
       lines = plain.lines()
+      totals_start = source.methods.size + model.undefined_in(by_hand).size
       saved_size = stripped_bytes(by_hand).size
       expect saved_size <= limit
       expect ended.stdout.lines().map(line => "{line}")
         == reworded(lines, source, stubbed)
+          + lines[source.methods.size..totals_start].map(line => "{line}")
           + choices
-          + lines[source.methods.size..lines.size - 1].map(line => "{line}")
+          + lines[totals_start..lines.size - 1].map(line => "{line}")
           + ["bytes     {packed.encode(source).size} -> {saved_size}"]
     }
   )
@@ -1071,8 +1073,10 @@ test "after z come aa and ab, even for names that were shorter" with scenarios {
   short = "a b c d e f g h i j k l m n o p q r s t u v w x y z aa ab"
   with_tool(() => {
     write_file("many.txt", "controller\n  sends {switches} x a\nend\n")
+    undefined =
+      "{switches} x a".words().map(name => "undefined #{name}: the controller sends #{name}\n")
     expect run_command("strip many.txt -o many.img --short-names") == CommandResult {
-      stdout: """
+      stdout: undefined.join("") + """
         methods   0 -> 0
         classes   0 -> 0
         objects   0 -> 0
@@ -1230,4 +1234,142 @@ test "the undefined messages are the live ones that no class defines" with scena
   )
 
   expect found > 100 and hidden_by_stubs > 10
+}
+
+test "undefined messages come between the methods and the totals" with scenarios {
+  with_tool(() => {
+    write_file(
+      "table.txt",
+      """
+        controller
+          uses table
+          sends switch_closed:
+        class Bumper
+          method hit
+            code 01 01
+        class Table
+          method switch_closed:
+            creates Bumper
+            sends hti
+            code 02
+        object table Table
+        end
+
+        """,
+    )
+    expect run_command("strip table.txt -o small.img") == CommandResult {
+      stdout: """
+        kept Table.switch_closed: (1 -> 0): the controller sends #switch_closed:, and @table is an instance of Table
+        undefined #hti: Table.switch_closed: sends #hti
+        methods   2 -> 1
+        classes   2 -> 2
+        objects   1 -> 1
+        messages  3 -> 2
+        bytes     70 -> 61
+
+        """,
+    }
+  })
+}
+
+const typos_listing = """
+  messages dim
+  controller
+    uses table
+    sends tick grab tilt
+  class Magnet
+    method grab
+      sends pul
+      code 01
+  class Table
+    method tick
+      sends attract
+      builds lamp_
+      code 02
+    method attract
+      sends plya
+      code 03 03 03 03
+    method lamp_1
+      code 04
+  object table Table
+    slots #dim
+  end
+
+  """
+
+fn with_typos(scene: fn()) {
+  with_tool(() => {
+    write_file("table.txt", typos_listing)
+    write_file("spare.txt", "feature attract\n  stub Table.attract 78\nend\n")
+    scene()
+  })
+}
+
+test "undefined messages keep their long names, and a dropped method defines one" with scenarios {
+  with_typos(() => {
+    expect run_command("strip table.txt -o small.img --dropped --short-names --features spare.txt")
+      == CommandResult {
+        stdout: """
+          dropped Magnet.grab (0): no live object is of class Magnet or a subclass
+          kept Table.tick (1 -> 0): the controller sends #tick, and @table is an instance of Table
+          kept Table.attract (2 -> 1): Table.tick sends #attract, and @table is an instance of Table
+          dropped Table.lamp_1 (3): no live code asks for #lamp_1
+          undefined #dim: @table holds #dim
+          undefined #tilt: the controller sends #tilt
+          undefined #lamp_: Table.tick may build #lamp_
+          undefined #plya: Table.attract sends #plya
+          feature attract: kept, 52 bytes without it
+          methods   4 -> 2
+          classes   2 -> 1
+          objects   1 -> 1
+          messages  9 -> 7
+          bytes     111 -> 58
+
+          """,
+      }
+  })
+}
+
+test "a message that only a stubbed method sent isn't undefined" with scenarios {
+  with_typos(() => {
+    expect run_command("strip table.txt -o small.img --features spare.txt --limit 81")
+      == CommandResult {
+        stdout: """
+          kept Table.tick (1 -> 0): the controller sends #tick, and @table is an instance of Table
+          stubbed Table.attract (2 -> 1): Table.tick sends #attract, and @table is an instance of Table
+          undefined #dim: @table holds #dim
+          undefined #tilt: the controller sends #tilt
+          undefined #lamp_: Table.tick may build #lamp_
+          feature attract: left out, 82 bytes with it
+          methods   4 -> 2
+          classes   2 -> 1
+          objects   1 -> 1
+          messages  9 -> 6
+          bytes     111 -> 73
+
+          """,
+      }
+  })
+}
+
+test "a packed image has the same undefined messages" with scenarios {
+  with_typos(() => {
+    expect run_command("pack table.txt -o all.img") == CommandResult {}
+    expect run_command("strip all.img -o small.img") == CommandResult {
+      stdout: """
+        kept Table.tick (1 -> 0): the controller sends #tick, and @0 is an instance of Table
+        kept Table.attract (2 -> 1): Table.tick sends #attract, and @0 is an instance of Table
+        undefined #dim: @0 holds #dim
+        undefined #tilt: the controller sends #tilt
+        undefined #lamp_: Table.tick may build #lamp_
+        undefined #plya: Table.attract sends #plya
+        methods   4 -> 2
+        classes   2 -> 1
+        objects   1 -> 1
+        messages  9 -> 7
+        bytes     111 -> 82
+
+        """,
+    }
+  })
 }
