@@ -3,7 +3,7 @@ import ./features { Features }
 import ./image { Image }
 import ./names { Naming }
 import ./packed
-import ./strip
+import ./strip { Stripped }
 import ./stubs { with_stubs }
 
 // The most bytes that the stripped image may have.
@@ -22,6 +22,24 @@ pub Limit is FromText {
 
 // `size` is with every feature left out.
 pub data TooLarge { size: Size, limit: Limit }
+
+// What's known of the image that a left-out feature would give, if it went back.
+data Overrun {
+  bytes: Size = 0,                // it's at least this far over the limit
+  room: Map<Size, Size> = Map(),  // how much of that each other feature could free by going back
+}
+
+// Any room beyond the overrun itself would make no difference.
+fn Overrun.add_room(edit self, feature: Size, freed: Int) {
+  proved require freed > 0
+
+  edit total = @room.get_or_insert(feature, 0)
+  total += min(freed, @bytes - total)
+}
+
+fn Overrun.allow_for(edit self, put_back: Size) {
+  if @room.get(put_back) is some(freed) { @bytes = max(@bytes - freed, 0) }
+}
 
 // Returns a flag for each feature, which is set if it's left out.
 pub fn choose(source: Image, spare: Features, naming: Naming, limit: Limit?) -> List<Bool>
@@ -61,22 +79,17 @@ pub fn choose(source: Image, spare: Features, naming: Naming, limit: Limit?) -> 
   size = size_of(source, spare, naming, left_out)
   if size > most.bytes { fail TooLarge { size, limit: most } }
 
-  // For each feature, the image with it would be at least this far over the limit. Without these,
-  // every feature that doesn't fit would be measured again after each one that does.
-  var overruns = List<Size>.filled(left_out.size, 0)
+  // Without these, every feature that doesn't fit would be measured again after each one that does.
+  var overruns = List.filled(left_out.size, Overrun {})
   loop {
     decreases left_out.count(is_out => is_out)
 
-    var next = earliest_that_fits(source, spare, naming, left_out, most, edit overruns)
-    if next is none {
-      // The overruns aren't proved, so only exact sizes may end the search.
-      overruns.fill(0)
-      next = earliest_that_fits(source, spare, naming, left_out, most, edit overruns)
-    }
-
-    feature = next else return left_out
+    // The overruns aren't proved, so only exact sizes may end the search.
+    feature = earliest_that_fits(source, spare, naming, left_out, most, edit overruns)
+      else earliest_by_exact_sizes(source, spare, naming, left_out, most)
+      else return left_out
     left_out[feature] = false
-    lower_overruns(source, spare, naming, feature, edit overruns)
+    for edit overrun in overruns { overrun.allow_for(feature) }
   }
 }
 
@@ -87,57 +100,77 @@ fn earliest_that_fits(
   naming: Naming,
   left_out: [Bool],
   limit: Limit,
-  edit overruns: [Size],
+  edit overruns: [Overrun],
 ) -> Size? {
-  proved require source.is_well_formed() and left_out.size == overruns.size == spare.names.size
+  proved require source.is_well_formed() and spare.is_for(source)
+  proved require left_out.size == overruns.size == spare.names.size
   claim if result is some(feature) {
     feature < left_out.size
       and left_out[feature]
       and size_of(source, spare, naming, left_out.with_item_at(feature, false)) <= limit.bytes
   }
 
-  claim if result is none {
-    every feature, is_out in left_out {
-      if is_out and (old overruns)[feature] == 0 {
-        size_of(source, spare, naming, left_out.with_item_at(feature, false)) > limit.bytes
-      }
-    }
-  }
-
   for feature, is_out in left_out {
-    if not is_out or overruns[feature] > 0 { continue }
-    size = size_if_reversed(source, spare, naming, left_out, feature)
-    if size <= limit.bytes { return feature }
-    overruns[feature] = size - limit.bytes
+    if not is_out or overruns[feature].bytes > 0 { continue }
+    var tried = copy left_out
+    tried[feature] = false
+    overruns[feature] = overrun_of(source, spare, naming, tried, limit) else return feature
   }
 
   none
 }
 
-// Putting a feature back only adds to what stays, so no packed number or list gets shorter. It can
-// only make room by replacing a stub with a method that's smaller, or by building a name that's
-// shorter than the short one that it had.
-fn lower_overruns(
+fn earliest_by_exact_sizes(
   source: Image,
   spare: Features,
   naming: Naming,
-  put_back: Size,
-  edit overruns: [Size],
-) {
-  proved require source.is_well_formed() and spare.is_for(source)
+  left_out: [Bool],
+  limit: Limit,
+) -> Size? {
+  proved require source.is_well_formed() and left_out.size == spare.names.size
 
-  lower_by(names.most_freed_by_building(naming, source), edit overruns)
-  for id, stub in spare.stubs {
-    if stub.feature != put_back { continue }
-    freed = packed.code_size(stub.code) - packed.code_size(source.code.row(Int(id)))
-    if freed > 0 { lower_by(freed, edit overruns) }
+  for feature, is_out in left_out {
+    if is_out and size_if_reversed(source, spare, naming, left_out, feature) <= limit.bytes {
+      return feature
+    }
   }
+
+  none
 }
 
-fn lower_by(freed: Int, edit overruns: [Size]) {
-  proved require freed >= 0
+// Returns none if the image fits with this choice.
+fn overrun_of(
+  source: Image,
+  spare: Features,
+  naming: Naming,
+  left_out: [Bool],
+  limit: Limit,
+) -> Overrun? {
+  proved require source.is_well_formed() and spare.is_for(source)
+  proved require left_out.size == spare.names.size
+  claim (result is none) == (size_of(source, spare, naming, left_out) <= limit.bytes)
 
-  for edit overrun in overruns { overrun = max(overrun - freed, 0) }
+  trial = stripped_without(source, spare, left_out)
+  by_building = names.most_freed_by_building(naming, source, trial)
+  size = packed.encode(names.apply(naming, take trial.small)).size
+  if size <= limit.bytes { return none }
+
+  // Putting features back only adds to what stays, so no packed number or list gets shorter. They
+  // can only make room in this image through the stubs that it has: by replacing one with a method
+  // that's smaller, or with one whose list may lead to building a name.
+  var overrun = Overrun { bytes: size - limit.bytes }, may_build = Set<Size>()
+  for id, stub in spare.stubs {
+    if not left_out[stub.feature] or not trial.marks.is_live(:method(id)) { continue }
+    if not source.links.row(Int(id)).is_empty() { may_build.add(stub.feature) }
+    freed = packed.code_size(stub.code) - packed.code_size(source.code.row(Int(id)))
+    if freed > 0 { overrun.add_room(stub.feature, freed) }
+  }
+
+  if by_building > 0 {
+    for feature in may_build { overrun.add_room(feature, by_building) }
+  }
+
+  overrun
 }
 
 // The size of the stripped image if the choice for this one feature went the other way.
@@ -173,9 +206,12 @@ pub fn packed_without(
 ) -> List<u8> {
   proved require source.is_well_formed() and left_out.size == spare.names.size
 
-  if not left_out.has(true) {
-    return packed.encode(names.apply(naming, strip.strip(source).small))
-  }
+  packed.encode(names.apply(naming, stripped_without(source, spare, left_out).small))
+}
 
-  packed.encode(names.apply(naming, strip.strip(with_stubs(source, spare, left_out)).small))
+fn stripped_without(source: Image, spare: Features, left_out: [Bool]) -> Stripped {
+  proved require source.is_well_formed() and left_out.size == spare.names.size
+
+  if not left_out.has(true) { return strip.strip(source) }
+  strip.strip(with_stubs(source, spare, left_out))
 }

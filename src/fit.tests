@@ -1,3 +1,5 @@
+import random
+import ./image { MethodId }
 import ./listing
 import ./model
 
@@ -38,23 +40,65 @@ test "the choice is the model's, at every limit where it could change" {
   expect partial > 500
 }
 
-test "putting a feature back frees no more than the overruns allow for" {
+// Measures each choice once, and follows its overrun to every choice that has more features.
+fn expect_true_overruns(
+  source: Image,
+  wishes: [model.Feature],
+  naming: Naming,
+  sizes: Map<List<Bool>, Size>,
+) {
+  spare = features.read(model.features_file(source, wishes), source)
+  for tried, size in sizes {
+    measured =
+      overrun_of(source, spare, naming, tried, Limit { bytes: 0 }) else panic("no image is empty")
+    expect measured.bytes == size
+    for later, later_size in sizes {
+      if any feature in 0..tried.size { later[feature] and not tried[feature] } { continue }
+      var overrun = copy measured
+      for feature, was_out in tried {
+        if was_out and not later[feature] { overrun.allow_for(feature) }
+      }
+
+      expect overrun.bytes <= later_size
+    }
+  }
+}
+
+test "putting features back frees no more than an overrun allows for" {
   naming = each(Naming.all)
   for seed in 0..1000 {
     source = model.with_odd_names(seed, model.random_image(seed))
     wishes = model.random_features(seed, source)
-    spare = features.read(model.features_file(source, wishes), source)
-    sizes = all_sizes(source, wishes, naming)
-    for left_out, size in sizes {
-      for feature, is_out in left_out {
-        if not is_out { continue }
-        var after = copy left_out, overruns: List<Size> = [size]  // as if the limit were 0
-        after[feature] = false
-        lower_overruns(source, spare, naming, feature, edit overruns)
-        expect overruns[0] <= sizes[after]
-      }
-    }
+    expect_true_overruns(source, wishes, naming, all_sizes(source, wishes, naming))
   }
+}
+
+// The worlds above have too few messages for a built name to be shorter than a short one and a
+// link. Here five methods, each a feature, call each other and build names that may be sent as
+// well.
+test "building names frees no more than an overrun allows for" {
+  odd = "0 1 2 3 4 5 6 7 8 9 _ : a b 10 11 12 A B C aa".words().list()
+  var shrunk = 0
+  for seed in 0..100 {
+    var rng = random.new(seed), sent = odd.filter(_ => rng.chance(0.9))
+    others = List.filled_by(if seed % 25 == 0 { 18_300 } else { 670 + seed }, index => "m{index}")
+    rng.shuffle(edit sent)
+    var text = "messages {sent.join(" ")}\ncontroller\nsends {sent.join(" ")} {others.join(" ")}\n"
+    text.add("calls A.m0 A.m1 A.m2\nclass A\n")
+    for index in 0..5 {
+      text.add("method m{index}\ncode 00\nbuilds {odd.filter(_ => rng.chance(0.3)).join(" ")}\n")
+      if rng.chance(0.5) { text.add("calls A.m{rng.below(5)}\n") }
+    }
+
+    source = listing.read("{text}end").image
+    wishes: List<model.Feature> =
+      List.filled_by(5, index => Map.of_pairs([(MethodId(index), [0x78])]))
+    sizes = all_sizes(source, wishes, :short)
+    expect_true_overruns(source, wishes, :short, sizes)
+    shrunk += Int(sizes.values().min() != sizes[List.filled(5, true)])
+  }
+
+  expect shrunk > 20
 }
 
 // Each feature has one method of its own, with this many bytes of code and of stub.

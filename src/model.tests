@@ -258,8 +258,11 @@ pub fn with_short_names(stripped: Image) -> Image {
   built =
     links.filter_map(link => if link is :builds(id) { copy stripped.messages[id] } else { none })
   var unused = words_of(small_letters, stripped.messages.size).filter(word => not built.has(word))
+  unused.reverse()
   for edit name in made.messages {
-    if not built.has(name) { name = unused.remove(0) }
+    if not built.has(name) {
+      name = unused.pop() else panic("there is a word for each message")
+    }
   }
 
   for index, word in words_of(small_letters.upper_ascii(), stripped.classes.size) {

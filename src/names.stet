@@ -1,8 +1,9 @@
 // Gives a stripped image short names. Everything refers by number, so nothing else has to change.
 import ./image { Image, Link, MessageId }
 import ./mark { Actor }
+import ./packed
 import ./rules { answers, does }
-import ./strip
+import ./strip { Stripped }
 
 part proofs/names
 
@@ -73,22 +74,26 @@ fn shorten(take small: Image) -> Image {
   small
 }
 
-// However `source` is stripped, its names lose at most this many bytes when more of them are built.
-// A name that's built gives up a short one, which may have been the longer of the two.
-pub fn most_freed_by_building(naming: Naming, source: Image) -> Int {
-  proved require source.is_well_formed()
+// The most bytes that a stripped image could lose if more of `source`'s code stayed, and built
+// names that it has renamed. Each would give up a short name, but take its own spelling and a link.
+pub fn most_freed_by_building(naming: Naming, source: Image, stripped: Stripped) -> Int {
+  proved require source.is_well_formed() and stripped.small.is_well_formed()
+  proved require stripped.plan.messages.new_numbers.size == source.messages.size
   claim never panics
   claim result >= 0
 
   if naming is :long { return 0 }
 
-  longest = short_name(source.messages.size, 'a').size
-  built = built_messages(source)
+  longest = short_name(stripped.small.messages.size, 'a').size
+  (could_be_built, built) = (built_messages(source), built_messages(stripped.small))
   var freed = 0
   for id: MessageId, name in source.messages {
     invariant 0 <= freed <= Int(id) * (image.max_things + 1)
 
-    if built.has(id) { freed += max(longest - name.size, 0) }
+    now = MessageId(stripped.plan.messages.new_numbers[Int(id)] else continue)
+    if could_be_built.has(id) and not built.has(now) {
+      freed += max(longest - name.size - packed.link_size(:builds(now)), 0)
+    }
   }
 
   freed

@@ -94,19 +94,27 @@ pub fn code_size(code: [u8]) -> Size {
   length.size + code.size
 }
 
+pub fn link_size(link: Link) -> Size {
+  var bytes = List<u8>()
+  put_link(edit bytes, link)
+  bytes.size
+}
+
 fn put_number(edit out: List<u8>, number: Size) { leb128.put(edit out, u64(number)) }
 
 fn put_links(edit out: List<u8>, links: [Link]) {
   put_number(edit out, links.size)
-  for link in links {
-    put_number(edit out, match link {
-      :sends(message) => 8 * Int(message)
-      :builds(message) => 8 * Int(message) + 1
-      :creates(class) => 8 * Int(class) + 2
-      :calls(method) => 8 * Int(method) + 3
-      :uses(object) => 8 * Int(object) + 4
-    })
-  }
+  for link in links { put_link(edit out, link) }
+}
+
+fn put_link(edit out: List<u8>, link: Link) {
+  put_number(edit out, match link {
+    :sends(message) => 8 * Int(message)
+    :builds(message) => 8 * Int(message) + 1
+    :creates(class) => 8 * Int(class) + 2
+    :calls(method) => 8 * Int(method) + 3
+    :uses(object) => 8 * Int(object) + 4
+  })
 }
 
 fn put_slots(edit out: List<u8>, slots: [Slot]) {
