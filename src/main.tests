@@ -1373,3 +1373,15 @@ test "a packed image has the same undefined messages" with scenarios {
     }
   })
 }
+
+test "a feature that's listed above the one that reaches it may be lost" with scenarios {
+  with_tool(() => {
+    write_file(
+      "spare.txt",
+      "feature score\nstub Table.add_score: 78\nfeature bumpers\nstub Bumper.hit 78\nend",
+    )
+    report = run_command("strip table.txt -o small.img --features spare.txt --limit 243").stdout
+    expect report.contains("\nlost Table.add_score: (16): ")
+    expect report.contains("\nfeature score: lost\n")
+  })
+}
