@@ -807,6 +807,26 @@ fn reworded(lines: [Str], source: Image, stubbed: [MethodId]) -> List<Text> {
   expected
 }
 
+// `size` is the image's with this feature's choice reversed.
+fn feature_line(
+  source: Image,
+  wishes: [model.Feature],
+  left_out: [Bool],
+  index: Int,
+  size: Int,
+) -> Text {
+  methods = Set.of(wishes[index].keys())
+  if not model.live_in(source).methods.has_any(methods) {
+    "feature f{index}: unused"
+  } else if left_out[index] {
+    "feature f{index}: left out, {size} bytes with it"
+  } else if model.live_in(model.stubbed(source, wishes, left_out)).methods.has_any(methods) {
+    "feature f{index}: kept, {size} bytes without it"
+  } else {
+    "feature f{index}: lost"
+  }
+}
+
 test "the image and the report are as if the model's choice had always been stubs" with scenarios {
   with_tool(
     () => for seed in 0..200 {
@@ -836,19 +856,14 @@ test "the image and the report are as if the model's choice had always been stub
       expect read_file_bytes("out") == read_file_bytes("plain")
 
       var stubbed = List<MethodId>(), choices = List<Text>()
-      live = model.live_in(by_hand)
       for index, wish in wishes {
         var other = copy left_out
         other[index] = not other[index]
         size = stripped_bytes(model.stubbed(source, wishes, other)).size
+        choices.push(feature_line(source, wishes, left_out, index, size))
         if left_out[index] {
           stubbed.extend(wish.keys())
-          choices.push("feature f{index}: left out, {size} bytes with it")
           expect size > limit
-        } else if wish.any((id, _) => live.methods.has(id)) {
-          choices.push("feature f{index}: kept, {size} bytes without it")
-        } else {
-          choices.push("feature f{index}: unused")
         }
       }
 
@@ -1154,12 +1169,8 @@ test "with the same features left out, short names change only names and sizes" 
         var other = copy left_out
         other[index] = not other[index]
         size = short_bytes(source, wishes, other).size
-        if left_out[index] {
-          stubbed.extend(wish.keys())
-          expect ended.stdout.contains("feature f{index}: left out, {size} bytes with it\n")
-        } else if not ended.stdout.contains("feature f{index}: unused\n") {
-          expect ended.stdout.contains("feature f{index}: kept, {size} bytes without it\n")
-        }
+        expect ended.stdout.contains("{feature_line(source, wishes, left_out, index, size)}\n")
+        if left_out[index] { stubbed.extend(wish.keys()) }
       }
 
       write_file("by_hand.img", packed.encode(model.stubbed(source, wishes, left_out)))
