@@ -17,6 +17,7 @@
 11. With the same features left out, `--short-names` changes nothing but names. The same things stay, with the same numbers, lists, slots, code and data.
 12. An image with short names is a good image, which every command reads like any other.
 13. The report names every live message that no class defines, and no other message, as `undefined`.
+14. A feature is never called `unused` if one of its methods would stay with nothing left out.
 
 ## Other rules
 - An image has two forms: a listing that people write, and a packed image, which the controller's loader has to follow.

@@ -111,29 +111,55 @@ pub fn choices<E>(
   naming: Naming,
   left_out: [Bool],
   marks: Marks,
+  losses: Losses,
   add: fn(Str) fails E,
 ) {
   proved require source.is_well_formed() and left_out.size == spare.names.size
-  proved require spare.is_for(marks.source)
+  proved require spare.is_for(marks.source) and losses.account_for(source, marks)
 
-  var is_used = List.filled(spare.names.size, false)
+  for feature, fate in fates(proof_only(source), spare, left_out, marks, losses) {
+    verdict = match fate {
+      :left_out =>
+        "left out, {fit.size_if_reversed(source, spare, naming, left_out, feature)} bytes with it"
+      :kept =>
+        "kept, {fit.size_if_reversed(source, spare, naming, left_out, feature)} bytes without it"
+      :lost => "lost"
+      :unused => "unused"
+    }
+
+    add("feature {spare.names[feature]}: {verdict}\n")
+  }
+}
+
+// What has become of a feature.
+type Fate = left_out | kept | lost | unused
+
+fn fates(
+  source: ProofOnly<Image>,
+  spare: Features,
+  left_out: [Bool],
+  marks: Marks,
+  losses: Losses,
+) -> List<Fate> {
+  proved require source.is_well_formed() and left_out.size == spare.names.size
+  proved require spare.is_for(marks.source) and losses.account_for(source, marks)
+  claim result.size == spare.names.size
+
+  // Rule 14: a feature is never unused if one of its methods would stay with nothing left out.
+  claim every id, stub in spare.stubs {
+    if mark.mark(source) returns whole and whole.has(:method(id)) {
+      result[stub.feature] is not :unused
+    }
+  }
+
+  var found: List<Fate> = left_out.map(is_out => if is_out { :left_out } else { :unused })
   for id, stub in spare.stubs {
-    if marks.is_live(:method(id)) { is_used[stub.feature] = true }
+    edit fate = found[stub.feature]
+    if fate is :left_out | :kept { continue }
+    if marks.is_live(:method(id)) { fate = :kept } else if losses.lost.has(id) { fate = :lost }
   }
 
-  for feature, name in spare.names {
-    if not left_out[feature] and not is_used[feature] {
-      add("feature {name}: unused\n")
-      continue
-    }
-
-    size = fit.size_if_reversed(source, spare, naming, left_out, feature)
-    if left_out[feature] {
-      add("feature {name}: left out, {size} bytes with it\n")
-    } else {
-      add("feature {name}: kept, {size} bytes without it\n")
-    }
-  }
+  found
 }
 
 pub fn summary(before: Image, after: Image, size_before: Size, size_after: Size) -> Text {

@@ -234,7 +234,7 @@ fn save_stripped(file: cli.File, options: Strip, fitting: Fitting) {
   print(add => {
     explain.report(world, marks, plan, losses, options.dropped, line => add(line))
     explain.undefined(world, marks, line => add(line))
-    explain.choices(source, spare, fitting.naming(), left_out, marks, line => add(line))
+    explain.choices(source, spare, fitting.naming(), left_out, marks, losses, line => add(line))
     add(explain.summary(source, named, packed.encode(source).size, contents.size))
   })
 }

@@ -721,7 +721,7 @@ test "with no limit, the report says what each feature costs" with scenarios {
   })
 }
 
-test "a feature that only a left-out one reaches is unused" with scenarios {
+test "a feature that only a left-out one reaches is lost" with scenarios {
   with_features(() => {
     expect run_command("strip table.txt -o small.img --features spare.txt --limit 146")
       == CommandResult {
@@ -736,7 +736,7 @@ test "a feature that only a left-out one reaches is unused" with scenarios {
           feature attract: kept, 83 bytes without it
           feature chimes: left out, 147 bytes with it
           feature service: left out, 175 bytes with it
-          feature lamps: unused
+          feature lamps: lost
           methods   8 -> 5
           classes   4 -> 4
           objects   2 -> 2
@@ -1394,5 +1394,76 @@ test "a feature that's listed above the one that reaches it may be lost" with sc
     report = run_command("strip table.txt -o small.img --features spare.txt --limit 243").stdout
     expect report.contains("\nlost Table.add_score: (16): ")
     expect report.contains("\nfeature score: lost\n")
+  })
+}
+
+const score_listing = """
+  controller
+    creates Table Bumper
+    sends hit
+  class Bumper
+    method hit
+      sends add_score:
+      code 01 01 01 01
+  class Table
+    method add_score:
+      code 02 02 02 02 02 02
+    method show_score
+      code 03
+    method service_menu
+      code 04
+  end
+
+  """
+
+const score_features = """
+  feature score
+    stub Table.add_score: 78
+    stub Table.show_score 78
+  feature bumpers
+    stub Bumper.hit 78
+  feature service
+    stub Table.service_menu 78
+  end
+
+  """
+
+test "a feature is lost if any of its methods is, and none of them stays" with scenarios {
+  with_tool(() => {
+    write_file("table.txt", score_listing)
+    write_file("spare.txt", score_features)
+    expect run_command("strip table.txt -o small.img --features spare.txt --limit 65")
+      == CommandResult {
+        stdout: """
+          stubbed Bumper.hit (0 -> 0): the controller sends #hit, and the controller creates Bumper
+          lost Table.add_score: (1): only left-out features need it
+          feature score: lost
+          feature bumpers: left out, 66 bytes with it
+          feature service: unused
+          methods   4 -> 1
+          classes   2 -> 2
+          objects   0 -> 0
+          messages  4 -> 1
+          bytes     98 -> 42
+
+          """,
+      }
+
+    expect run_command("strip table.txt -o small.img --features spare.txt --limit 66")
+      == CommandResult {
+        stdout: """
+          kept Bumper.hit (0 -> 0): the controller sends #hit, and the controller creates Bumper
+          kept Table.add_score: (1 -> 1): Bumper.hit sends #add_score:, and the controller creates Table
+          feature score: kept, 61 bytes without it
+          feature bumpers: kept, 42 bytes without it
+          feature service: unused
+          methods   4 -> 2
+          classes   2 -> 2
+          objects   0 -> 0
+          messages  4 -> 2
+          bytes     98 -> 66
+
+          """,
+      }
   })
 }

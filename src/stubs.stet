@@ -111,16 +111,36 @@ pub data Losses {
   lost: Set<MethodId> = Set(),     // these go, but would stay with nothing left out
 }
 
+// Whether each method that would stay with nothing left out either has a mark, or is lost.
+pub spec fn Losses.account_for(self, source: Image, marks: Marks) -> Bool {
+  every id: MethodId {
+    if source.is_well_formed() and mark.mark(source) returns whole and whole.has(:method(id)) {
+      marks.has(:method(id)) or @lost.has(id)
+    }
+  }
+}
+
 // `marks` are those of the image with its stubs in place.
 pub fn losses(source: Image, spare: Features, left_out: [Bool], marks: Marks) -> Losses {
   proved require source.is_well_formed() and left_out.size == spare.names.size
   proved require marks.source.methods.size == source.methods.size
+  proved require if not left_out.has(true) and mark.mark(source) returns whole {
+    identical(marks, whole)
+  }
+
+  claim result.account_for(source, marks)
 
   var found = Losses {}
   if not left_out.has(true) { return found }
 
   whole = mark.mark(source)
   for id: MethodId, _ in source.methods {
+    invariant every done: MethodId {
+      if Int(done) < Int(id) and whole.has(:method(done)) {
+        marks.has(:method(done)) or found.lost.has(done)
+      }
+    }
+
     if marks.is_live(:method(id)) {
       if stub_for(spare, left_out, id) is not none { found.stubbed.add(id) }
     } else if whole.is_live(:method(id)) {
