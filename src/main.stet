@@ -301,6 +301,11 @@ fn main() -> u8 {
   // A save is told truly whether the input is an ordinary file.
   claim before save(original, _, _) { last io.File.stat returned found and found == original.stat }
 
+  // Rule 15: no saved image is too large to read back. `save` claims that it adds just one piece.
+  claim before file_changes.Writer.add(_, written) {
+    io.File.read_all returned _ and every io.File.read_all(_, most) returned _ { written.size <= most }
+  }
+
   // Rule 6: no file, however damaged, crashes a command.
   claim never panics
 
