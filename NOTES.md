@@ -18,6 +18,7 @@
 12. An image with short names is a good image, which every command reads like any other.
 13. The report names every live message that no class defines, and no other message, as `undefined`.
 14. A feature is never called `unused` if one of its methods would stay with nothing left out.
+15. No saved image is too large for the command to read back.
 
 ## Other rules
 - An image has two forms: a listing that people write, and a packed image, which the controller's loader has to follow.
@@ -25,7 +26,7 @@
 - The new size is reported, and is only held to a limit if `--limit` gives one.
 - A limit is written in decimal digits alone, with no sign, and may be as large as you like.
 - If the image is too large with every feature left out, nothing fits, even if large stubs mean that some other choice would.
-- `strip` and `why` give the first of these: a bad command line; an image that can't be read or has a mistake; the same for the features file; a method that `why` can't find; nothing fits; a refusal of `-o`.
+- `strip` and `why` give the first of these: a bad command line; an image that can't be read or has a mistake; the same for the features file; a method that `why` can't find; nothing fits; an image to be saved that has 4 GiB or more; a refusal of `-o`.
 - A feature with no stub is reported at its `feature` line, and a repeated method or name at the repeat.
 - A features file may come through a pipe, and that doesn't stop `-o` from replacing an old output. `-o` won't replace the features file, since it isn't a packed image.
 - With `--short-names`, the messages that no live code may build take `a`, `b` and so on in the order of their new numbers, passing over any name that a built one has. A built one doesn't use up a short name. A `builds` line in a method that's dropped, lost or stubbed counts for nothing.
@@ -48,3 +49,4 @@
 - An empty file may be replaced even if it can't be read.
 - `-o` refuses a pipe, a stream such as /dev/stdout, or any device but /dev/null, since it could be left with half an image.
 - An input has to be smaller than 4 GiB, since things are numbered in 32 bits. A features file is read as any input is.
+- An image of 4 GiB or more is refused even if the output is /dev/null. That plays no part in choosing features, and `why`, which saves nothing, still answers.

@@ -136,6 +136,13 @@ spec fn was_seen_spare(original: Original, out: cli.File) -> Bool {
   }
 }
 
+fn refuse_if_unreadable(size: Size) {
+  if size > image.max_file_size {
+    message = "the image would have {size} bytes, and has to be smaller than 4 GiB"
+    fail Failure { trouble: :too_large, message }
+  }
+}
+
 fn save(original: Original, out: cli.File, contents: [u8]) {
   claim if succeeds {
     out.path().display() == "/dev/null" or file_changes.save_by_writer(out.path()) returned _
@@ -145,6 +152,12 @@ fn save(original: Original, out: cli.File, contents: [u8]) {
   claim before file_changes.Writer.add(_, written) { written == contents }
   claim file_changes.Writer.add.calls.size <= 1
 
+  // An image of 4 GiB is refused as too large, whatever the output is.
+  claim if contents.size >= 1 << 32 {
+    fails Failure { trouble: :too_large, .. } and file_changes.save_by_writer never called
+  }
+
+  refuse_if_unreadable(contents.size)
   if out.path().display() == "/dev/null" { return }
 
   {
@@ -303,7 +316,8 @@ fn main() -> u8 {
 
   // Rule 15: no saved image is too large to read back. `save` claims that it adds just one piece.
   claim before file_changes.Writer.add(_, written) {
-    io.File.read_all returned _ and every io.File.read_all(_, most) returned _ { written.size <= most }
+    io.File.read_all returned _
+      and every io.File.read_all(_, most) returned _ { written.size <= most }
   }
 
   // Rule 6: no file, however damaged, crashes a command.
