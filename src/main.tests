@@ -1,4 +1,5 @@
 // These tests run the real main on a simulated machine.
+import crc
 import file_details
 import io
 import random
@@ -1475,4 +1476,15 @@ test "an image has to be smaller than 4 GiB" {
     trouble: :too_large,
     message: "the image would have 4294967296 bytes, and has to be smaller than 4 GiB",
   }
+}
+
+test "the size before the arrow counts a packed input's padding" with scenarios {
+  input = each("padded.img", "/dev/stream")
+  var padded = concat([mark_bytes, [1]])
+  for _ in 0..5 { padded.extend([0x80, 0x80, 0x80, 0]) }
+  padded.put_le32(crc.crc32(0, padded))
+  with_tool(() => {
+    write_file(input, padded)
+    expect run_command("strip {input} -o small.img").stdout.ends_with("\nbytes     29 -> 14\n")
+  })
 }

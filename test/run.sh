@@ -75,6 +75,14 @@ rm huge
 cat in.txt | expect_exit 0 "$PROGRAM" pack /dev/stdin -o piped.img
 cmp piped.img full.img
 
+# A packed input's size is the number of bytes read, even if its numbers are padded.
+{
+  printf '\211WNW\1'
+  for _ in 1 2 3 4 5; do printf '\200\200\200\0'; done
+  printf '\140\343\32\31'
+} | expect_exit 0 "$PROGRAM" strip /dev/stdin -o /dev/null
+expect_text out 'bytes     29 -> 14'
+
 # It can't be told which file a pipe's bytes came from, so only an empty one is replaced.
 for command in pack strip; do
   for original in in.txt full.img; do
