@@ -231,6 +231,15 @@ fn save_stripped(file: cli.File, options: Strip, fitting: Fitting) {
     if fitting.limit is some(limit) { saved.size <= limit.bytes }
   }
 
+  // The totals are given the size of a packed input as it was read, and that of what was saved.
+  claim before explain.summary(_, _, size_before, size_after) {
+    (any save(_, _, saved) returned _ { size_after == saved.size })
+      and io.File.read_all returned _
+      and every io.File.read_all returned bytes {
+        if packed.is_packed(bytes) { size_before == bytes.size }
+      }
+  }
+
   original = load(file)
   source = original.world.image
   spare = load_features(fitting.features, source)
@@ -244,11 +253,12 @@ fn save_stripped(file: cli.File, options: Strip, fitting: Fitting) {
   // This comes first, so that the image is saved even if the report is piped to `head`.
   save(original, options.out, contents)
   losses = stubs.losses(source, spare, left_out, marks)
+  totals = explain.summary(source, named, packed.encode(source).size, contents.size)
   print(add => {
     explain.report(world, marks, plan, losses, options.dropped, line => add(line))
     explain.undefined(world, marks, line => add(line))
     explain.choices(source, spare, fitting.naming(), left_out, marks, losses, line => add(line))
-    add(explain.summary(source, named, packed.encode(source).size, contents.size))
+    add(totals)
   })
 }
 
