@@ -43,7 +43,7 @@
 - A listing with no `controller` line is refused. If it has several, their lists are joined.
 - Where a method has several reasons to stay, the first that's found is given.
 - A packed image has no object labels, so its objects are shown by number, as in `@3`.
-- The report's `bytes` line compares packed sizes, even if the input was a listing.
+- In the report's `bytes` line, a packed input's figure is the number of bytes read, even through a pipe, and a listing's is its packed size. A packed image whose numbers are padded is accepted.
 - The input is known even if it's been moved since it was read. The image is saved before the report is printed.
 - Where several refusals of `-o` apply, the first of these is given: it's the input; it can't be saved at all, as with a folder or a file that may not be written (exit 3); the input came through a pipe; it isn't a packed image.
 - An empty file may be replaced even if it can't be read.

@@ -57,7 +57,12 @@ table Trouble | exit_code: u8 {
 type Failure { trouble: Trouble, message: Text }
 
 // What a command has read. `stat` tells the file from any other, even if its name changes.
-data Original { file: cli.File, stat: io.Stat, world: World }
+data Original {
+  file: cli.File,
+  stat: io.Stat,
+  world: World,
+  packed_size: Size?,  // the bytes read, with any padding in its numbers, or none for a listing
+}
 
 fn load(file: cli.File) -> Original {
   claim if succeeds { result.world.is_well_formed() }
@@ -69,13 +74,14 @@ fn load(file: cli.File) -> Original {
     fail Failure { trouble: :bad_request, message: e.unquoted() }
   }
 
-  world = if packed.is_packed(contents) {
+  is_packed = packed.is_packed(contents)
+  world = if is_packed {
     World { image: packed.decode(contents) } catch e { fail bad_input(file, "{e}") }
   } else {
     listing.read(contents) catch e { fail bad_input(file, "{e}") }
   }
 
-  Original { file, stat, world }
+  Original { file, stat, world, packed_size: if is_packed { contents.size } else { none } }
 }
 
 fn load_features(given: cli.File?, source: Image) -> Features {
@@ -253,7 +259,8 @@ fn save_stripped(file: cli.File, options: Strip, fitting: Fitting) {
   // This comes first, so that the image is saved even if the report is piped to `head`.
   save(original, options.out, contents)
   losses = stubs.losses(source, spare, left_out, marks)
-  totals = explain.summary(source, named, packed.encode(source).size, contents.size)
+  size_before = original.packed_size else packed.encode(source).size
+  totals = explain.summary(source, named, size_before, contents.size)
   print(add => {
     explain.report(world, marks, plan, losses, options.dropped, line => add(line))
     explain.undefined(world, marks, line => add(line))
