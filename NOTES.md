@@ -1,7 +1,7 @@
 # Notes
 
 ## Open questions
-- **Should `--short-names` rename a message that live code may build?** The ticket renames every message, but rule 3 keeps such a name's spelling, and the ticket doesn't mention it. Code is never changed, so it would still put `lamp_1` together, and find no such message. For now rule 3 wins: those names stay as they are, and take their full room in every size.
+None.
 
 ## Rules that must always hold
 1. Every live class answers every live message with the same method as before, including inherited ones, or with that method's stub if its feature is left out.
