@@ -14,14 +14,24 @@ import ./image { MethodId }
 import ./model
 import ./printed
 
-const table_listing: [u8] = embed "../examples/table.txt"
+// Runs a scene on a machine that has the tool, and no files.
+fn with_tool(scene: fn()) { scenarios.run(main, autostart: false, () => scene()) }
 
-fn with_tool(scene: fn()) {
-  scenarios.run(main, autostart: false, () => {
-    write_file("table.txt", table_listing)
+// A listing, and a features file for it.
+data Sample { listing: Str, features: Str = "end" }
+
+// Runs a scene with the sample in table.txt and spare.txt.
+fn with_sample(sample: Sample, scene: fn()) {
+  with_tool(() => {
+    write_file("table.txt", sample.listing)
+    write_file("spare.txt", sample.features)
     scene()
   })
 }
+
+const table_listing: Str = embed "../examples/table.txt"
+const table_features: Str = embed "../examples/spare.txt"
+const example = Sample { listing: table_listing, features: table_features }
 
 fn refused(exit_code: Int, message: Str) -> CommandResult {
   CommandResult { exit_code, stderr: "winnow: {message}\n" }
@@ -30,7 +40,7 @@ fn refused(exit_code: Int, message: Str) -> CommandResult {
 const table_report: Str = embed "../examples/table.report.txt"
 
 test "strip says why each method stayed, and on request why the others went" with scenarios {
-  with_tool(() => {
+  with_sample(example, () => {
     expect run_command("strip table.txt -o small.img --dropped")
       == CommandResult { stdout: table_report }
     expect run_command("strip table.txt -o small.img").stdout.lines()
@@ -39,7 +49,7 @@ test "strip says why each method stayed, and on request why the others went" wit
 }
 
 test "a listing and its packed image strip to the same small image" with scenarios {
-  with_tool(() => {
+  with_sample(example, () => {
     expect run_command("strip table.txt -o first.img").exit_code == 0
     expect run_command("pack table.txt -o full.img").exit_code == 0
     expect run_command("strip full.img -o second.img").stdout.contains("@1 holds #reset")
@@ -88,7 +98,7 @@ test "an image of several megabytes is saved byte for byte" with scenarios {
 }
 
 test "why traces a method back to the controller" with scenarios {
-  with_tool(() => {
+  with_sample(example, () => {
     expect run_command("why table.txt Device.off").stdout == """
       Device.off is kept:
         the controller uses @table
@@ -111,7 +121,7 @@ test "why traces a method back to the controller" with scenarios {
 }
 
 test "what show prints packs to the same bytes" with scenarios {
-  with_tool(() => {
+  with_sample(example, () => {
     expect run_command("pack table.txt -o first.img") == CommandResult {}
     write_file("shown.txt", run_command("show first.img").stdout)
     expect run_command("pack shown.txt -o second.img") == CommandResult {}
@@ -158,8 +168,7 @@ test "a listing that's cut short is refused by every command" with scenarios {
 const whole_listing = cut_listing + "  method hit\n    code 02 03\nend\n"
 
 test "a small listing is stripped over an empty file, and packed over that" with scenarios {
-  with_tool(() => {
-    write_file("table.txt", whole_listing)
+  with_sample(Sample { listing: whole_listing }, () => {
     write_file("small.img", "")
     expect run_command("strip table.txt -o small.img") == CommandResult {
       stdout: """
@@ -230,10 +239,10 @@ test "end is still a good name" with scenarios {
 
 test "the original is never overwritten" with scenarios {
   command = each("pack", "strip")
-  with_tool(() => {
+  with_sample(example, () => {
     expect run_command("{command} table.txt -o ./table.txt")
       == refused(2, "./table.txt would overwrite the original")
-    expect read_file_bytes("table.txt") == table_listing
+    expect read_file_bytes("table.txt") == table_listing.bytes
   })
 }
 
@@ -247,10 +256,10 @@ fn piped(out: Str) -> CommandResult {
 
 test "a listing survives when the two names are swapped" with scenarios {
   command = each("pack", "strip")
-  with_tool(() => {
+  with_sample(example, () => {
     expect run_command("strip table.txt -o small.img").exit_code == 0
     expect run_command("{command} small.img -o table.txt") == not_packed("table.txt")
-    expect read_file_bytes("table.txt") == table_listing
+    expect read_file_bytes("table.txt") == table_listing.bytes
   })
 }
 
@@ -282,7 +291,7 @@ test "-o replaces just an empty file, or a packed image that can't be the input"
 
   command = if is_strip { "strip" } else { "pack" }
   out = if is_linked { "link" } else { "old" }
-  with_tool(() => {
+  with_sample(example, () => {
     expect run_command("pack table.txt -o full.img") == CommandResult {}
     write_file("/dev/stream", table_listing)
     write_file("old", earlier)
@@ -303,7 +312,7 @@ test "-o replaces just an empty file, or a packed image that can't be the input"
 }
 
 test "an output that can't be read is only replaced if it's empty" with scenarios {
-  with_tool(() => {
+  with_sample(example, () => {
     write_file("full", earlier_image)
     write_file("empty", "")
     main_host().run_function(() => {
@@ -319,7 +328,7 @@ test "an output that can't be read is only replaced if it's empty" with scenario
 
 test "an output that can't be saved says so, whatever it holds" with scenarios {
   source = each("table.txt", "/dev/stream")
-  with_tool(() => {
+  with_sample(example, () => {
     write_file("/dev/stream", table_listing)
     write_file("locked.txt", table_listing)
     write_file("folder/notes.txt", "")
@@ -330,7 +339,7 @@ test "an output that can't be saved says so, whatever it holds" with scenarios {
 }
 
 test "the original is safe if it's moved to the output's name while it's stripped" with scenarios {
-  with_tool(() => {
+  with_sample(example, () => {
     // By its fourth file operation, the command has the original open.
     (ended, _) = sim.pause_at_file_operation(
       4,
@@ -340,7 +349,7 @@ test "the original is safe if it's moved to the output's name while it's strippe
     )
 
     expect ended == refused(2, "out would overwrite the original")
-    expect read_file_bytes("out") == table_listing
+    expect read_file_bytes("out") == table_listing.bytes
   })
 }
 
@@ -373,7 +382,7 @@ test "wherever the original goes before the new file is begun, it survives" with
   original = if each(false, true) {
     packed.encode(listing.read(table_listing).image)
   } else {
-    copy table_listing
+    copy table_listing.bytes
   }
 
   with_tool(() => {
@@ -400,7 +409,7 @@ test "wherever the original goes before the new file is begun, it survives" with
 
 test "whatever fails, the output is the old file or the new one" with scenarios {
   command = each("pack", "strip")
-  with_tool(() => {
+  with_sample(example, () => {
     write_file("out", earlier_image)
     check_all_or_nothing("{command} table.txt -o out")
   })
@@ -416,11 +425,11 @@ test "two commands at once act as if one ran after the other" (
   first: Concurrent,
   second: Concurrent,
 ) with scenarios {
-  with_tool(() => check_concurrent(first.arguments, second.arguments))
+  with_sample(example, () => check_concurrent(first.arguments, second.arguments))
 }
 
 test "a reader that goes away ends the tool with 141" with scenarios {
-  with_tool(() => {
+  with_sample(example, () => {
     process = start_command("show table.txt")
     process.close_output()
     expect process.wait_for_exit(1m) == 141
@@ -487,7 +496,7 @@ test "no command's memory grows with how much it prints" {
 
 test "the stripped image may be as large as the limit" with scenarios {
   limit = each("247", "0248", "9223372036854775808", "9".repeat(40))
-  with_tool(() => {
+  with_sample(example, () => {
     expect run_command("strip table.txt -o small.img --dropped --limit {limit}")
       == CommandResult { stdout: table_report }
     expect run_command("why table.txt Device.off --limit {limit}")
@@ -505,7 +514,7 @@ test "an image over the limit is refused ahead of any trouble with the output" w
     "strip table.txt -o no/folder",
     "strip table.txt -o /dev/null",
   )
-  with_tool(() => {
+  with_sample(example, () => {
     write_file("old", earlier_image)
     expect run_command("{command} --limit {limit}")
       == refused(4, "table.txt strips to 247 bytes, and the limit is {limit}")
@@ -517,77 +526,70 @@ test "a limit is a whole number, 0 or more" with scenarios {
   limit =
     each("", "-1", "+300", "300.0", "3e2", "64K", "0x200", "65,536", "1_000", "9".repeat(40) + "x")
   command = each("strip table.txt -o out", "why table.txt Device.off")
-  with_tool(() => {
+  with_sample(example, () => {
     ended = run_command("{command} --limit={limit}")
     expect ended.exit_code == 2 and ended.stderr.contains("--limit has to be a whole number")
     expect ended.stdout == "" and read_file_bytes("out") is none
   })
 }
 
-const showy_listing = """
-  controller
-    uses table
-    sends tick
-  class Device
-    method chime
-      code 01
-  class Table < Device
-    method tick
-      sends attract chime service
-      code 02
-    method attract
-      creates Show
-      sends play
-      code 03 03
-    method chime
-      uses tune
-      code 04 04
-    method service
-      calls Table.lamp_test
-      code 05 05
-    method lamp_test
-      builds lamp_1
-      code 06 06
-    method lamp_1
-      code 07
-  class Show
-    method play
-      uses tune
-      code 08
-  class Sound
-  object table Table
-  object tune Sound
-    data 00112233445566778899aabbccddeeff 00112233445566778899aabbccddeeff
-  end
+const showy = Sample {
+  listing: """
+    controller
+      uses table
+      sends tick
+    class Device
+      method chime
+        code 01
+    class Table < Device
+      method tick
+        sends attract chime service
+        code 02
+      method attract
+        creates Show
+        sends play
+        code 03 03
+      method chime
+        uses tune
+        code 04 04
+      method service
+        calls Table.lamp_test
+        code 05 05
+      method lamp_test
+        builds lamp_1
+        code 06 06
+      method lamp_1
+        code 07
+    class Show
+      method play
+        uses tune
+        code 08
+    class Sound
+    object table Table
+    object tune Sound
+      data 00112233445566778899aabbccddeeff 00112233445566778899aabbccddeeff
+    end
 
-  """
+    """,
+  features: """
+    // Most wanted first.
+    feature attract
+      stub Table.attract 78
+    feature chimes
+      stub Table.chime 7a 78
+    feature service
+      stub Table.service 78
+    feature lamps
+      stub Table.lamp_test 78
+    end
 
-const showy_features = """
-  // Most wanted first.
-  feature attract
-    stub Table.attract 78
-  feature chimes
-    stub Table.chime 7a 78
-  feature service
-    stub Table.service 78
-  feature lamps
-    stub Table.lamp_test 78
-  end
-
-  """
-
-fn with_features(scene: fn()) {
-  with_tool(() => {
-    write_file("table.txt", showy_listing)
-    write_file("spare.txt", showy_features)
-    scene()
-  })
+    """,
 }
 
 test "either form of image is saved with its stubs, and nothing is saved if none fits"
     with scenarios {
   input = each("table.txt", "full.img")
-  with_features(() => {
+  with_sample(showy, () => {
     expect run_command("pack table.txt -o full.img") == CommandResult {}
     expect run_command("strip {input} -o small.img --features spare.txt --limit 112").exit_code == 0
     expect run_command("strip {input} -o small.img --features spare.txt --limit 82")
@@ -637,7 +639,7 @@ test "either form of image is saved with its stubs, and nothing is saved if none
 }
 
 test "why explains the image that strip would write" with scenarios {
-  with_features(() => {
+  with_sample(showy, () => {
     command = "why table.txt --features spare.txt"
     expect run_command("{command} Table.chime --limit 112") == CommandResult {
       stdout: """
@@ -668,7 +670,7 @@ test "why explains the image that strip would write" with scenarios {
 
 test "trouble with the features comes after the image's, and ahead of the limit's" with scenarios {
   (command, rest) = each(("strip", "-o out --limit 0"), ("why", "Table.tick"))
-  with_features(() => {
+  with_sample(showy, () => {
     write_file("bad.txt", "controller\n  creates Ghost\nend\n")
     write_file(
       "twice.txt",
@@ -686,18 +688,18 @@ test "trouble with the features comes after the image's, and ahead of the limit'
 }
 
 test "-o replaces neither the features file nor the original" with scenarios {
-  with_features(() => {
+  with_sample(showy, () => {
     command = "strip table.txt --features spare.txt --limit 112"
     expect run_command("{command} -o spare.txt") == not_packed("spare.txt")
     expect run_command("{command} -o table.txt")
       == refused(2, "table.txt would overwrite the original")
-    expect read_file_bytes("spare.txt") == showy_features.bytes
-    expect read_file_bytes("table.txt") == showy_listing.bytes
+    expect read_file_bytes("spare.txt") == showy.features.bytes
+    expect read_file_bytes("table.txt") == showy.listing.bytes
   })
 }
 
 test "with no limit, the report says what each feature costs" with scenarios {
-  with_features(() => {
+  with_sample(showy, () => {
     expect run_command("strip table.txt -o small.img --features spare.txt") == CommandResult {
       stdout: """
         kept Table.tick (1 -> 0): the controller sends #tick, and @table is an instance of Table
@@ -723,7 +725,7 @@ test "with no limit, the report says what each feature costs" with scenarios {
 }
 
 test "a feature that only a left-out one reaches is lost" with scenarios {
-  with_features(() => {
+  with_sample(showy, () => {
     expect run_command("strip table.txt -o small.img --features spare.txt --limit 146")
       == CommandResult {
         stdout: """
@@ -750,7 +752,7 @@ test "a feature that only a left-out one reaches is lost" with scenarios {
 }
 
 test "a later feature goes back where an earlier one can't" with scenarios {
-  with_features(() => {
+  with_sample(showy, () => {
     expect run_command("strip table.txt -o small.img --features spare.txt --limit 112 --dropped")
       == CommandResult {
         stdout: """
@@ -778,8 +780,7 @@ test "a later feature goes back where an earlier one can't" with scenarios {
 }
 
 test "a features file with no features changes nothing" with scenarios {
-  with_tool(() => {
-    write_file("spare.txt", "end")
+  with_sample(Sample { ..example, features: "end" }, () => {
     expect run_command("strip table.txt -o small.img --dropped --features spare.txt --limit 247")
       == CommandResult { stdout: table_report }
   })
@@ -882,7 +883,6 @@ test "the image and the report are as if the model's choice had always been stub
   )
 }
 
-const table_features: Str = embed "../examples/spare.txt"
 const readme: Str = embed "../README.md"
 
 test "the README's examples of fitting run, and print what they show" with scenarios {
@@ -897,47 +897,42 @@ test "the README's examples of fitting run, and print what they show" with scena
   })
 }
 
-const long_names_listing = """
-  controller
-    uses table
-    sends tick
-  class Device
-    method switch_off
-      code 01
-  class Magnet < Device
-    method grab_ball
-      code 02
-  class LightShow
-    method play_show
-      code 03 03 03 03
-  class Table < Device
-    method attract_mode
-      creates LightShow
-      sends play_show
-      code 04 04
-    method tick
-      sends attract_mode
-      code 05
-    method ball_drained
-      calls Device.switch_off
-      code 06
-  object table Table
-    slots #ball_drained 3
-    data 7469636b
-  end
+const long_names = Sample {
+  listing: """
+    controller
+      uses table
+      sends tick
+    class Device
+      method switch_off
+        code 01
+    class Magnet < Device
+      method grab_ball
+        code 02
+    class LightShow
+      method play_show
+        code 03 03 03 03
+    class Table < Device
+      method attract_mode
+        creates LightShow
+        sends play_show
+        code 04 04
+      method tick
+        sends attract_mode
+        code 05
+      method ball_drained
+        calls Device.switch_off
+        code 06
+    object table Table
+      slots #ball_drained 3
+      data 7469636b
+    end
 
-  """
-
-fn with_long_names(scene: fn()) {
-  with_tool(() => {
-    write_file("table.txt", long_names_listing)
-    write_file("spare.txt", "feature attract\n  stub Table.attract_mode 78\nend\n")
-    scene()
-  })
+    """,
+  features: "feature attract\n  stub Table.attract_mode 78\nend\n",
 }
 
 test "short names are saved, and the report keeps the long ones" with scenarios {
-  with_long_names(() => {
+  with_sample(long_names, () => {
     expect run_command("strip table.txt -o small.img --short-names --dropped") == CommandResult {
       stdout: """
         kept Device.switch_off (0 -> 0): Table.ball_drained calls Device.switch_off
@@ -997,7 +992,7 @@ test "short names are saved, and the report keeps the long ones" with scenarios 
 }
 
 test "why goes by the long names, and by the size with short ones" with scenarios {
-  with_long_names(() => {
+  with_sample(long_names, () => {
     expect run_command(
       "why table.txt LightShow.play_show --short-names --features spare.txt --limit 76"
     )
@@ -1027,7 +1022,7 @@ test "why goes by the long names, and by the size with short ones" with scenario
 }
 
 test "features are chosen and reported by the size with short names" with scenarios {
-  with_long_names(() => {
+  with_sample(long_names, () => {
     expect run_command("strip table.txt -o small.img --short-names --features spare.txt --limit 75")
       == CommandResult {
         stdout: """
@@ -1109,7 +1104,7 @@ test "after z come aa and ab, even for names that were shorter" with scenarios {
 }
 
 test "a built name keeps its spelling, unless the method that builds it is a stub" with scenarios {
-  with_features(() => {
+  with_sample(showy, () => {
     expect run_command("strip table.txt -o small.img --short-names").exit_code == 0
     expect run_command("show small.img").stdout
       .contains("    builds lamp_1\n    code 0606\n  method lamp_1\n")
@@ -1118,9 +1113,9 @@ test "a built name keeps its spelling, unless the method that builds it is a stu
       "lamps.txt",
       "controller\nsends lamp_1\ncalls T.light\nclass T\nmethod light\nbuilds lamp_1\nend",
     )
-    write_file("spare.txt", "feature lamps\nstub T.light 78\nend")
+    write_file("no_lamps.txt", "feature lamps\nstub T.light 78\nend")
     expect run_command(
-      "strip lamps.txt -o small.img --short-names --features spare.txt --limit 28"
+      "strip lamps.txt -o small.img --short-names --features no_lamps.txt --limit 28"
     ).stdout.contains("feature lamps: left out, 33 bytes with it")
     expect run_command("show small.img").stdout.starts_with("messages a\nmessages b\n")
   })
@@ -1128,7 +1123,7 @@ test "a built name keeps its spelling, unless the method that builds it is a stu
 
 test "pack and show don't take --short-names" with scenarios {
   command = each("pack table.txt -o out", "show table.txt")
-  with_tool(() => {
+  with_sample(example, () => {
     ended = run_command("{command} --short-names")
     expect ended.exit_code == 2 and ended.stderr.contains("--short-names")
     expect ended.stdout == "" and read_file_bytes("out") is none
@@ -1198,8 +1193,7 @@ test "the report points to a mistyped message" with scenarios {
     ("sends hit", "sends hti", "undefined #hti: Table.switch_closed: sends #hti"),
     ("builds lamp_1 lamp_2", "builds lamp_", "undefined #lamp_: Lamps.light: may build #lamp_"),
   )
-  with_tool(() => {
-    write_file("table.txt", table_listing.replace(right, typo))
+  with_sample(Sample { listing: table_listing.replace(right, typo) }, () => {
     ended = run_command("strip table.txt -o small.img")
     expect ended.exit_code == 0 and ended.stdout.contains("\n{line}\nmethods   18 -> ")
   })
@@ -1284,41 +1278,36 @@ test "undefined messages come between the methods and the totals" with scenarios
   })
 }
 
-const typos_listing = """
-  messages dim
-  controller
-    uses table
-    sends tick grab tilt
-  class Magnet
-    method grab
-      sends pul
-      code 01
-  class Table
-    method tick
-      sends attract
-      builds lamp_
-      code 02
-    method attract
-      sends plya
-      code 03 03 03 03
-    method lamp_1
-      code 04
-  object table Table
-    slots #dim
-  end
+const typos = Sample {
+  listing: """
+    messages dim
+    controller
+      uses table
+      sends tick grab tilt
+    class Magnet
+      method grab
+        sends pul
+        code 01
+    class Table
+      method tick
+        sends attract
+        builds lamp_
+        code 02
+      method attract
+        sends plya
+        code 03 03 03 03
+      method lamp_1
+        code 04
+    object table Table
+      slots #dim
+    end
 
-  """
-
-fn with_typos(scene: fn()) {
-  with_tool(() => {
-    write_file("table.txt", typos_listing)
-    write_file("spare.txt", "feature attract\n  stub Table.attract 78\nend\n")
-    scene()
-  })
+    """,
+  features: "feature attract\n  stub Table.attract 78\nend\n",
 }
 
 test "undefined messages keep their long names, and a dropped method defines one" with scenarios {
-  with_typos(() => {
+  with_sample(typos, () => {
     expect run_command("strip table.txt -o small.img --dropped --short-names --features spare.txt")
       == CommandResult {
         stdout: """
@@ -1343,7 +1332,7 @@ test "undefined messages keep their long names, and a dropped method defines one
 }
 
 test "a message that only a stubbed method sent isn't undefined" with scenarios {
-  with_typos(() => {
+  with_sample(typos, () => {
     expect run_command("strip table.txt -o small.img --features spare.txt --limit 81")
       == CommandResult {
         stdout: """
@@ -1365,7 +1354,7 @@ test "a message that only a stubbed method sent isn't undefined" with scenarios 
 }
 
 test "a packed image has the same undefined messages" with scenarios {
-  with_typos(() => {
+  with_sample(typos, () => {
     expect run_command("pack table.txt -o all.img") == CommandResult {}
     expect run_command("strip all.img -o small.img") == CommandResult {
       stdout: """
@@ -1387,52 +1376,48 @@ test "a packed image has the same undefined messages" with scenarios {
 }
 
 test "a feature that's listed above the one that reaches it may be lost" with scenarios {
-  with_tool(() => {
-    write_file(
-      "spare.txt",
-      "feature score\nstub Table.add_score: 78\nfeature bumpers\nstub Bumper.hit 78\nend",
-    )
+  features = "feature score\nstub Table.add_score: 78\nfeature bumpers\nstub Bumper.hit 78\nend"
+  with_sample(Sample { ..example, features }, () => {
     report = run_command("strip table.txt -o small.img --features spare.txt --limit 243").stdout
     expect report.contains("\nlost Table.add_score: (16): ")
     expect report.contains("\nfeature score: lost\n")
   })
 }
 
-const score_listing = """
-  controller
-    creates Table Bumper
-    sends hit
-  class Bumper
-    method hit
-      sends add_score:
-      code 01 01 01 01
-  class Table
-    method add_score:
-      code 02 02 02 02 02 02
-    method show_score
-      code 03
-    method service_menu
-      code 04
-  end
+const score = Sample {
+  listing: """
+    controller
+      creates Table Bumper
+      sends hit
+    class Bumper
+      method hit
+        sends add_score:
+        code 01 01 01 01
+    class Table
+      method add_score:
+        code 02 02 02 02 02 02
+      method show_score
+        code 03
+      method service_menu
+        code 04
+    end
 
-  """
+    """,
+  features: """
+    feature score
+      stub Table.add_score: 78
+      stub Table.show_score 78
+    feature bumpers
+      stub Bumper.hit 78
+    feature service
+      stub Table.service_menu 78
+    end
 
-const score_features = """
-  feature score
-    stub Table.add_score: 78
-    stub Table.show_score 78
-  feature bumpers
-    stub Bumper.hit 78
-  feature service
-    stub Table.service_menu 78
-  end
-
-  """
+    """,
+}
 
 test "a feature is lost if any of its methods is, and none of them stays" with scenarios {
-  with_tool(() => {
-    write_file("table.txt", score_listing)
-    write_file("spare.txt", score_features)
+  with_sample(score, () => {
     expect run_command("strip table.txt -o small.img --features spare.txt --limit 65")
       == CommandResult {
         stdout: """
