@@ -2,15 +2,18 @@ import random
 import ./image { MethodId }
 import ./listing
 import ./model
+import ./model_fit { ModelFit }
+
+fn generated(seed: Int, naming: Naming) -> ModelFit {
+  ModelFit.generated(seed, model.with_odd_names(seed, model.random_image(seed)), naming)
+}
 
 // The size of the stripped image for every choice that there is.
-fn all_sizes(source: Image, wishes: [model.Feature], naming: Naming) -> Map<List<Bool>, Size> {
+fn all_sizes(world: ModelFit) -> Map<List<Bool>, Size> {
   var sizes = Map<List<Bool>, Size>()
-  for bits in 0..1 << wishes.size {
-    left_out = List.filled_by(wishes.size, index => (bits >> index) % 2 == 1)
-    small = strip.strip(model.stubbed(source, wishes, left_out)).small
-    sizes[left_out] =
-      packed.encode(if naming is :short { model.with_short_names(small) } else { small }).size
+  for bits in 0..1 << world.features.size {
+    left_out = List.filled_by(world.features.size, index => (bits >> index) % 2 == 1)
+    sizes[left_out] = world.saved(left_out).size
   }
 
   sizes
@@ -20,15 +23,14 @@ test "the choice is the model's, at every limit where it could change" {
   naming = each(Naming.all)
   var partial = 0
   for seed in 0..1000 {
-    source = model.with_odd_names(seed, model.random_image(seed))
-    wishes = model.random_features(seed, source)
-    spare = features.read(model.features_file(source, wishes), source)
-    sizes = all_sizes(source, wishes, naming)
-    expect choose(source, spare, naming, none) == List.filled(wishes.size, false)
+    world = generated(seed, naming)
+    (source, sizes) = (world.source, all_sizes(world))
+    spare = features.read(world.features_file(), source)
+    expect choose(source, spare, naming, none) == List.filled(world.features.size, false)
     for bytes in Set.of(sizes.values().flat_map(size => [size - 1, size])) {
-      expected = model.left_out_of(wishes.size, bytes, tried => sizes[tried])
+      expected = model.left_out_of(world.features.size, bytes, tried => sizes[tried])
       found = choose(source, spare, naming, Limit { bytes }) catch e {
-        expect expected is none and e.size == sizes[List.filled(wishes.size, true)]
+        expect expected is none and e.size == sizes[world.all_left_out()]
         continue
       }
 
@@ -41,13 +43,9 @@ test "the choice is the model's, at every limit where it could change" {
 }
 
 // Measures each choice once, and follows its overrun to every choice that has more features.
-fn expect_true_overruns(
-  source: Image,
-  wishes: [model.Feature],
-  naming: Naming,
-  sizes: Map<List<Bool>, Size>,
-) {
-  spare = features.read(model.features_file(source, wishes), source)
+fn expect_true_overruns(world: ModelFit, sizes: Map<List<Bool>, Size>) {
+  (source, naming) = (world.source, world.naming)
+  spare = features.read(world.features_file(), source)
   for tried, size in sizes {
     measured =
       overrun_of(source, spare, naming, tried, Limit { bytes: 0 }) else panic("no image is empty")
@@ -67,9 +65,8 @@ fn expect_true_overruns(
 test "putting features back frees no more than an overrun allows for" {
   naming = each(Naming.all)
   for seed in 0..1000 {
-    source = model.with_odd_names(seed, model.random_image(seed))
-    wishes = model.random_features(seed, source)
-    expect_true_overruns(source, wishes, naming, all_sizes(source, wishes, naming))
+    world = generated(seed, naming)
+    expect_true_overruns(world, all_sizes(world))
   }
 }
 
@@ -90,11 +87,14 @@ test "building names frees no more than an overrun allows for" {
       if rng.chance(0.5) { text.add("calls A.m{rng.below(5)}\n") }
     }
 
-    source = listing.read("{text}end").image
-    wishes: List<model.Feature> =
-      List.filled_by(5, index => Map.of_pairs([(MethodId(index), [0x78])]))
-    sizes = all_sizes(source, wishes, :short)
-    expect_true_overruns(source, wishes, :short, sizes)
+    world = ModelFit {
+      source: listing.read("{text}end").image,
+      features: List.filled_by(5, index => Map.of_pairs([(MethodId(index), [0x78])])),
+      naming: :short,
+    }
+
+    sizes = all_sizes(world)
+    expect_true_overruns(world, sizes)
     shrunk += Int(sizes.values().min() != sizes[List.filled(5, true)])
   }
 

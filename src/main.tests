@@ -12,6 +12,7 @@ import system { FakeDisk, FakeEnv }
 import tasks
 import ./image { MethodId }
 import ./model
+import ./model_fit { ModelFit }
 import ./printed
 
 // Runs a scene on a machine that has the tool, and no files.
@@ -786,16 +787,37 @@ test "a features file with no features changes nothing" with scenarios {
   })
 }
 
-fn stripped_bytes(source: Image) -> List<u8> { packed.encode(strip.strip(source).small) }
+// Runs `scene` for each seed, with a generated world in full.img and its features in spare.txt.
+// For short names, some of the world's names are short already.
+fn with_generated(count: Int, naming: Naming, scene: fn(Int, ModelFit)) {
+  with_tool(
+    () => for seed in 0..count {
+      var source = model.random_image(seed)
+      if naming is :short { source = model.with_odd_names(seed, source) }
+      expected = ModelFit.generated(seed, source, naming)
+      write_file("full.img", packed.encode(source))
+      write_file("spare.txt", expected.features_file())
+      scene(seed, expected)
+    }
+  )
+}
+
+// Returns the report of a plain strip of the image that has these stubs written in, and saves the
+// result as "plain".
+fn plain_report(expected: ModelFit, left_out: [Bool]) -> Text {
+  write_file("by_hand.img", packed.encode(expected.stubbed(left_out)))
+  run_command("strip by_hand.img -o plain --dropped").stdout
+}
 
 // Turns the method lines of a plain `strip --dropped`, of an image that has the stubs written in,
 // into those that leaving the features out should give.
-fn reworded(lines: [Str], source: Image, stubbed: [MethodId]) -> List<Text> {
-  whole = model.live_in(source)
-  var expected = List<Text>()
+fn reworded(lines: [Str], expected: ModelFit, left_out: [Bool]) -> List<Text> {
+  source = expected.source
+  (whole, stubbed) = (model.live_in(source), expected.stubbed_methods(left_out))
+  var changed = List<Text>()
   for id: MethodId, _ in source.methods {
     line = lines[Int(id)]
-    expected.push(
+    changed.push(
       if line.starts_with("dropped") and whole.methods.has(id) {
         "lost {source.method_name(id)} ({Int(id)}): only left-out features need it"
       } else if stubbed.has(id) and line.strip_prefix("kept") is some(rest) {
@@ -806,23 +828,17 @@ fn reworded(lines: [Str], source: Image, stubbed: [MethodId]) -> List<Text> {
     )
   }
 
-  expected
+  changed
 }
 
-// `size` is the image's with this feature's choice reversed.
-fn feature_line(
-  source: Image,
-  wishes: [model.Feature],
-  left_out: [Bool],
-  index: Int,
-  size: Int,
-) -> Text {
-  methods = Set.of(wishes[index].keys())
-  if not model.live_in(source).methods.has_any(methods) {
+fn feature_line(expected: ModelFit, left_out: [Bool], index: Int) -> Text {
+  methods = Set.of(expected.features[index].keys())
+  size = expected.size_if_reversed(left_out, index)
+  if not model.live_in(expected.source).methods.has_any(methods) {
     "feature f{index}: unused"
   } else if left_out[index] {
     "feature f{index}: left out, {size} bytes with it"
-  } else if model.live_in(model.stubbed(source, wishes, left_out)).methods.has_any(methods) {
+  } else if model.live_in(expected.stubbed(left_out)).methods.has_any(methods) {
     "feature f{index}: kept, {size} bytes without it"
   } else {
     "feature f{index}: lost"
@@ -830,57 +846,34 @@ fn feature_line(
 }
 
 test "the image and the report are as if the model's choice had always been stubs" with scenarios {
-  with_tool(
-    () => for seed in 0..200 {
-      source = model.random_image(seed)
-      wishes = model.random_features(seed, source)
-      var rng = random.new(seed)
-      limit = rng.below(3)
-        + stripped_bytes(
-          model.stubbed(source, wishes, List.filled_by(wishes.size, _ => rng.chance(0.7)))
-        ).size
-
-      write_file("full.img", packed.encode(source))
-      write_file("spare.txt", model.features_file(source, wishes))
-      ended = run_command("strip full.img -o out --dropped --features spare.txt --limit {limit}")
-      left_out = model.left_out_of(
-        wishes.size,
-        limit,
-        tried => stripped_bytes(model.stubbed(source, wishes, tried)).size,
-      ) else {
-        expect ended.exit_code == 4 and ended.stdout == ""
-        continue
-      }
-
-      by_hand = model.stubbed(source, wishes, left_out)
-      write_file("by_hand.img", packed.encode(by_hand))
-      plain = run_command("strip by_hand.img -o plain --dropped").stdout
-      expect read_file_bytes("out") == read_file_bytes("plain")
-
-      var stubbed = List<MethodId>(), choices = List<Text>()
-      for index, wish in wishes {
-        var other = copy left_out
-        other[index] = not other[index]
-        size = stripped_bytes(model.stubbed(source, wishes, other)).size
-        choices.push(feature_line(source, wishes, left_out, index, size))
-        if left_out[index] {
-          stubbed.extend(wish.keys())
-          expect size > limit
-        }
-      }
-
-      lines = plain.lines()
-      totals_start = source.methods.size + model.undefined_in(by_hand).size
-      saved_size = stripped_bytes(by_hand).size
-      expect saved_size <= limit
-      expect ended.stdout.lines().map(line => "{line}")
-        == reworded(lines, source, stubbed)
-          + lines[source.methods.size..totals_start].map(line => "{line}")
-          + choices
-          + lines[totals_start..lines.size - 1].map(line => "{line}")
-          + ["bytes     {packed.encode(source).size} -> {saved_size}"]
+  with_generated(200, :long, (seed, expected) => {
+    var rng = random.new(seed)
+    limit = rng.below(3)
+      + expected.saved(List.filled_by(expected.features.size, _ => rng.chance(0.7))).size
+    ended = run_command("strip full.img -o out --dropped --features spare.txt --limit {limit}")
+    left_out = expected.choice(limit) else {
+      expect ended.exit_code == 4 and ended.stdout == ""
+      return
     }
-  )
+
+    plain = plain_report(expected, left_out)
+    expect read_file_bytes("out") == read_file_bytes("plain")
+
+    saved_size = expected.saved(left_out).size
+    expect saved_size <= limit
+    for index, is_out in left_out {
+      if is_out { expect expected.size_if_reversed(left_out, index) > limit }
+    }
+
+    (source, lines) = (expected.source, plain.lines())
+    totals_start = source.methods.size + model.undefined_in(expected.stubbed(left_out)).size
+    expect ended.stdout.lines().map(line => "{line}")
+      == reworded(lines, expected, left_out)
+        + lines[source.methods.size..totals_start].map(line => "{line}")
+        + List.filled_by(left_out.size, index => feature_line(expected, left_out, index))
+        + lines[totals_start..lines.size - 1].map(line => "{line}")
+        + ["bytes     {packed.encode(source).size} -> {saved_size}"]
+  })
 }
 
 const readme: Str = embed "../README.md"
@@ -1136,56 +1129,34 @@ fn method_lines(report: Str) -> List<Text> {
 }
 
 test "with the same features left out, short names change only names and sizes" with scenarios {
-  with_tool(
-    () => for seed in 0..200 {
-      source = model.with_odd_names(seed, model.random_image(seed))
-      wishes = model.random_features(seed, source)
-      write_file("full.img", packed.encode(source))
-      write_file("spare.txt", model.features_file(source, wishes))
-      var rng = random.new(seed)
-      limit = short_bytes(source, wishes, List.filled_by(wishes.size, _ => rng.chance(0.7))).size
-      options = "--short-names --features spare.txt --limit {limit}"
-      ended = run_command("strip full.img -o out --dropped {options}")
-      left_out = model.left_out_of(
-        wishes.size,
-        limit,
-        tried => short_bytes(source, wishes, tried).size,
-      ) else {
-        size = short_bytes(source, wishes, List.filled(wishes.size, true)).size
-        expect ended.exit_code == 4 and ended.stderr.contains("strips to {size} bytes")
-        continue
-      }
-
-      saved = short_bytes(source, wishes, left_out)
-      expect read_file_bytes("out") == saved
-      expect ended.stdout.ends_with("bytes     {packed.encode(source).size} -> {saved.size}\n")
-
-      var stubbed = List<MethodId>()
-      for index, wish in wishes {
-        var other = copy left_out
-        other[index] = not other[index]
-        size = short_bytes(source, wishes, other).size
-        expect ended.stdout.contains("{feature_line(source, wishes, left_out, index, size)}\n")
-        if left_out[index] { stubbed.extend(wish.keys()) }
-      }
-
-      write_file("by_hand.img", packed.encode(model.stubbed(source, wishes, left_out)))
-      plain = run_command("strip by_hand.img -o plain --dropped").stdout
-      expected = reworded(plain.lines(), source, stubbed)
-      expect method_lines(ended.stdout) == expected
-
-      // `why` gives each method the fate that the report does.
-      for index, line in expected.first_items(5) {
-        name = source.method_name(MethodId(index))
-        expect run_command("why full.img {name} {options}").stdout
-          .starts_with("{name} is {line.cut(' ').0}:")
-      }
+  with_generated(200, :short, (seed, expected) => {
+    var rng = random.new(seed)
+    limit = expected.saved(List.filled_by(expected.features.size, _ => rng.chance(0.7))).size
+    options = "--short-names --features spare.txt --limit {limit}"
+    ended = run_command("strip full.img -o out --dropped {options}")
+    left_out = expected.choice(limit) else {
+      size = expected.saved(expected.all_left_out()).size
+      expect ended.exit_code == 4 and ended.stderr.contains("strips to {size} bytes")
+      return
     }
-  )
-}
 
-fn short_bytes(source: Image, wishes: [model.Feature], left_out: [Bool]) -> List<u8> {
-  packed.encode(model.with_short_names(strip.strip(model.stubbed(source, wishes, left_out)).small))
+    (source, saved) = (expected.source, expected.saved(left_out))
+    expect read_file_bytes("out") == saved
+    expect ended.stdout.ends_with("bytes     {packed.encode(source).size} -> {saved.size}\n")
+    for index in 0..left_out.size {
+      expect ended.stdout.contains("{feature_line(expected, left_out, index)}\n")
+    }
+
+    lines = reworded(plain_report(expected, left_out).lines(), expected, left_out)
+    expect method_lines(ended.stdout) == lines
+
+    // `why` gives each method the fate that the report does.
+    for index, line in lines.first_items(5) {
+      name = source.method_name(MethodId(index))
+      expect run_command("why full.img {name} {options}").stdout
+        .starts_with("{name} is {line.cut(' ').0}:")
+    }
+  })
 }
 
 test "the report points to a mistyped message" with scenarios {
@@ -1208,36 +1179,26 @@ fn with_probe(source: Image, messages: [Text]) -> Text {
 
 test "the undefined messages are the live ones that no class defines" with scenarios {
   var found = 0, hidden_by_stubs = 0
-  with_tool(
-    () => for seed in 0..300 {
-      source = model.random_image(seed)
-      wishes = model.random_features(seed, source)
-      limit = stripped_bytes(model.stubbed(source, wishes, List.filled(wishes.size, true))).size
-      left_out = model.left_out_of(
-        wishes.size,
-        limit,
-        tried => stripped_bytes(model.stubbed(source, wishes, tried)).size,
-      ) else panic("it fits with every feature left out")
-      by_hand = model.stubbed(source, wishes, left_out)
-      undefined = model.undefined_in(by_hand)
+  with_generated(300, :long, (_, expected) => {
+    limit = expected.saved(expected.all_left_out()).size
+    left_out = expected.choice(limit) else panic("it fits with every feature left out")
+    by_hand = expected.stubbed(left_out)
+    undefined = model.undefined_in(by_hand)
 
-      write_file("full.img", packed.encode(source))
-      write_file("spare.txt", model.features_file(source, wishes))
-      report = run_command("strip full.img -o out --features spare.txt --limit {limit}").stdout
-      lines = report.lines().filter(line => line.starts_with("undefined"))
-      expect lines.size == undefined.size
+    report = run_command("strip full.img -o out --features spare.txt --limit {limit}").stdout
+    lines = report.lines().filter(line => line.starts_with("undefined"))
+    expect lines.size == undefined.size
 
-      write_file("probe.txt", with_probe(by_hand, undefined))
-      for index, name in undefined {
-        reason = lines[index].trim_prefix("undefined #{name}: ")
-        expect reason != lines[index] and reason.ends_with(" #{name}")
-        expect run_command("why probe.txt Probe.{name}").stdout.contains("\n  {reason}\n")
-      }
-
-      found += undefined.size
-      hidden_by_stubs += model.undefined_in(source).size - undefined.size
+    write_file("probe.txt", with_probe(by_hand, undefined))
+    for index, name in undefined {
+      reason = lines[index].trim_prefix("undefined #{name}: ")
+      expect reason != lines[index] and reason.ends_with(" #{name}")
+      expect run_command("why probe.txt Probe.{name}").stdout.contains("\n  {reason}\n")
     }
-  )
+
+    found += undefined.size
+    hidden_by_stubs += model.undefined_in(expected.source).size - undefined.size
+  })
 
   expect found > 100 and hidden_by_stubs > 10
 }
