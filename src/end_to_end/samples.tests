@@ -1,0 +1,78 @@
+// The files that several subjects' tests use.
+import ../main { Sample }
+
+pub const table_listing: Str = embed "../../examples/table.txt"
+pub const table_features: Str = embed "../../examples/spare.txt"
+pub const example = Sample { listing: table_listing, features: table_features }
+
+pub const table_report: Str = embed "../../examples/table.report.txt"
+
+// Without its last lines, Bumper would seem to inherit Device's `hit`.
+pub const cut_listing = """
+  controller
+    creates Bumper
+    sends hit
+  class Device
+    method hit
+      code 01
+  class Bumper < Device
+
+  """
+
+pub const whole_listing = cut_listing + "  method hit\n    code 02 03\nend\n"
+
+pub const showy = Sample {
+  listing: """
+    controller
+      uses table
+      sends tick
+    class Device
+      method chime
+        code 01
+    class Table < Device
+      method tick
+        sends attract chime service
+        code 02
+      method attract
+        creates Show
+        sends play
+        code 03 03
+      method chime
+        uses tune
+        code 04 04
+      method service
+        calls Table.lamp_test
+        code 05 05
+      method lamp_test
+        builds lamp_1
+        code 06 06
+      method lamp_1
+        code 07
+    class Show
+      method play
+        uses tune
+        code 08
+    class Sound
+    object table Table
+    object tune Sound
+      data 00112233445566778899aabbccddeeff 00112233445566778899aabbccddeeff
+    end
+
+    """,
+  features: """
+    // Most wanted first.
+    feature attract
+      stub Table.attract 78
+    feature chimes
+      stub Table.chime 7a 78
+    feature service
+      stub Table.service 78
+    feature lamps
+      stub Table.lamp_test 78
+    end
+
+    """,
+}
+
+pub const mark_bytes: List<u8> = [0x89, 'W', 'N', 'W']
+pub const earlier_image: List<u8> = concat([mark_bytes, "an earlier image"])
