@@ -1,7 +1,7 @@
 // Rules 6 and 8: an input that's damaged or cut short is refused.
 import server/scenarios { read_file_bytes, run_command, write_file }
 import ../main { refused, with_sample, with_tool }
-import ./samples { cut_listing, showy, whole_listing }
+import ./samples { cut_listing, showy, whole_listing, windows }
 
 test "a bad image is refused, and nothing is written" with scenarios {
   with_tool(() => {
@@ -51,5 +51,32 @@ test "trouble with the features comes after the image's, and ahead of the limit'
     expect run_command("{command} bad.txt {rest} --features {each("twice.txt", "gone")}")
       == refused(1, "bad.txt: line 2: there's no class Ghost")
     expect read_file_bytes("out") is none
+  })
+}
+
+test "an inherited method can't be called, stubbed or asked about" with scenarios {
+  with_sample(windows, () => {
+    write_file(
+      "calls.txt",
+      """
+        controller
+          sends off
+          calls Bumper.off
+        class Device
+          method off
+        class Bumper < Device
+        end
+
+        """,
+    )
+    expect run_command("pack calls.txt -o all.img")
+      == refused(1, "calls.txt: line 3: class Bumper has no method off of its own")
+
+    // The method that `why` is given comes after the features, and ahead of the limit.
+    write_file("wrong.txt", "feature quiet\n  stub Bumper.off 78\nend\n")
+    expect run_command("why table.txt Bumper.off --features wrong.txt")
+      == refused(1, "wrong.txt: line 2: class Bumper has no method off of its own")
+    expect run_command("why table.txt Bumper.off --features spare.txt --limit 0")
+      == refused(2, "table.txt has no method Bumper.off")
   })
 }

@@ -1,7 +1,7 @@
 // What strip, why, pack and show do with a good image and no options for fitting.
 import server/scenarios { CommandResult, read_file_bytes, run_command, start_command, write_file }
 import ../main { Sample, refused, with_sample, with_tool }
-import ./samples { example, table_report, whole_listing }
+import ./samples { example, table_report, whole_listing, windows }
 
 test "strip says why each method stayed, and on request why the others went" with scenarios {
   with_sample(example, () => {
@@ -82,6 +82,14 @@ test "why traces a method back to the controller" with scenarios {
 
     expect run_command("why table.txt Bumper.off")
       == refused(2, "table.txt has no method Bumper.off")
+  })
+}
+
+test "why says that a method is overridden, in a listing from Windows" with scenarios {
+  with_sample(windows, () => {
+    expect run_command("why table.txt Device.hit") == CommandResult {
+      stdout: "Device.hit is dropped: it's overridden for every live receiver\n",
+    }
   })
 }
 

@@ -5,7 +5,7 @@ import ../main { Sample, refused, with_sample }
 import ../model
 import ../packed
 import ./generated { feature_line, plain_report, reworded, with_generated }
-import ./samples { example, showy, table_report }
+import ./samples { example, showy, table_report, windows }
 
 test "a features file with no features changes nothing" with scenarios {
   with_sample(Sample { ..example, features: "end" }, () => {
@@ -62,6 +62,55 @@ test "a later feature goes back where an earlier one can't" with scenarios {
           objects   2 -> 1
           messages  7 -> 6
           bytes     180 -> 112
+
+          """,
+      }
+  })
+}
+
+const large_stub = Sample {
+  listing: """
+    controller
+      creates Table
+      sends attract chime service
+    class Table
+      method attract
+        code 01 01 01 01 01
+      method chime
+        code 02
+      method service
+        code 03 03 03 03 03
+    end
+
+    """,
+  features: """
+    feature attract
+      stub Table.attract 78
+    feature chimes
+      stub Table.chime 78 78 78 78 78
+    feature service
+      stub Table.service 78
+    end
+
+    """,
+}
+
+test "the room that a large stub gives up goes to the most wanted feature" with scenarios {
+  with_sample(large_stub, () => {
+    expect run_command("strip table.txt -o small.img --features spare.txt --limit 64")
+      == CommandResult {
+        stdout: """
+          kept Table.attract (0 -> 0): the controller sends #attract, and the controller creates Table
+          kept Table.chime (1 -> 1): the controller sends #chime, and the controller creates Table
+          stubbed Table.service (2 -> 2): the controller sends #service, and the controller creates Table
+          feature attract: kept, 60 bytes without it
+          feature chimes: kept, 68 bytes without it
+          feature service: left out, 68 bytes with it
+          methods   3 -> 3
+          classes   1 -> 1
+          objects   0 -> 0
+          messages  3 -> 3
+          bytes     68 -> 64
 
           """,
       }
@@ -147,6 +196,13 @@ test "why explains the image that strip would write" with scenarios {
       == refused(4, "table.txt strips to 83 bytes with every feature left out, and the limit is 82")
     expect run_command("{command} Table.tilt --limit 82")
       == refused(2, "table.txt has no method Table.tilt")
+  })
+}
+
+test "a method that only a stubbed one builds the name of is lost" with scenarios {
+  with_sample(windows, () => {
+    expect run_command("why table.txt Table.lamp_1 --features spare.txt --limit 140")
+      == CommandResult { stdout: "Table.lamp_1 is lost: only left-out features need it\n" }
   })
 }
 

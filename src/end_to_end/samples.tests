@@ -74,5 +74,45 @@ pub const showy = Sample {
     """,
 }
 
+fn from_windows(text: Str) -> Text { "\u{feff}" + text.replace("\n", "\r\n") }
+
+const windows_listing = from_windows("""
+  controller
+    uses table
+    sends tick reset
+  class Device
+    method reset
+      sends off
+      code 01
+    method off
+      code 02
+    method hit
+      code 03
+  class Bumper < Device
+    method hit
+      code 04
+  class Table
+    method tick
+      sends hit light
+      code 05
+    method light
+      builds a lamp_1
+      code 06 06
+    method a
+      code 07
+    method lamp_1
+      code 08
+  object table Table
+    slots @bumper -9223372036854775808 9223372036854775807 nil
+  object bumper Bumper
+  end
+
+  """)
+
+const windows_features = from_windows("feature lamps\n  stub Table.light 78\nend\n")
+
+// Both files have a byte order mark and CR LF. Bumper only inherits `off`, and `a` may be built.
+pub const windows = Sample { listing: windows_listing, features: windows_features }
+
 pub const mark_bytes: List<u8> = [0x89, 'W', 'N', 'W']
 pub const earlier_image: List<u8> = concat([mark_bytes, "an earlier image"])

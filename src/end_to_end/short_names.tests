@@ -5,7 +5,7 @@ import ../image { MethodId }
 import ../main { Sample, refused, with_sample, with_tool }
 import ../packed
 import ./generated { feature_line, plain_report, reworded, with_generated }
-import ./samples { example, showy }
+import ./samples { example, showy, windows }
 
 const long_names = Sample {
   listing: """
@@ -140,6 +140,78 @@ test "a built name keeps its spelling, unless the method that builds it is a stu
       "strip lamps.txt -o small.img --short-names --features no_lamps.txt --limit 28"
     ).stdout.contains("feature lamps: left out, 33 bytes with it")
     expect run_command("show small.img").stdout.starts_with("messages a\nmessages b\n")
+  })
+}
+
+test "a built name that's short already is passed over, in files from Windows" with scenarios {
+  with_sample(windows, () => {
+    expect run_command("strip table.txt -o small.img --short-names --features spare.txt")
+      == CommandResult {
+        stdout: """
+          kept Device.reset (0 -> 0): the controller sends #reset, and @bumper is an instance of Bumper, which inherits it
+          kept Device.off (1 -> 1): Device.reset sends #off, and @bumper is an instance of Bumper, which inherits it
+          kept Bumper.hit (3 -> 2): Table.tick sends #hit, and @bumper is an instance of Bumper
+          kept Table.tick (4 -> 3): the controller sends #tick, and @table is an instance of Table
+          kept Table.light (5 -> 4): Table.tick sends #light, and @table is an instance of Table
+          kept Table.a (6 -> 5): Table.light may build #a, and @table is an instance of Table
+          kept Table.lamp_1 (7 -> 6): Table.light may build #lamp_1, and @table is an instance of Table
+          feature lamps: kept, 92 bytes without it
+          methods   8 -> 7
+          classes   3 -> 3
+          objects   2 -> 2
+          messages  7 -> 7
+          bytes     145 -> 112
+
+          """,
+      }
+
+    expect run_command("show small.img").stdout == """
+      messages b
+      messages c
+      messages d
+      messages e
+      messages f
+      messages a
+      messages lamp_1
+
+      controller
+        uses 0
+        sends e
+        sends b
+
+      class A
+        method b
+          sends c
+          code 01
+        method c
+          code 02
+
+      class B < A
+        method d
+          code 04
+
+      class C
+        method e
+          sends d
+          sends f
+          code 05
+        method f
+          builds a
+          builds lamp_1
+          code 0606
+        method a
+          code 07
+        method lamp_1
+          code 08
+
+      object 0 C
+        slots @1 -9223372036854775808 9223372036854775807 nil
+
+      object 1 B
+
+      end
+
+      """
   })
 }
 
