@@ -4,7 +4,7 @@ import ./image { Image }
 import ./names { Naming }
 import ./packed
 import ./strip { Stripped }
-import ./stubs { with_stubs }
+import ./stubs
 
 // The most bytes that the stripped image may have.
 pub data Limit { bytes: Size }
@@ -212,6 +212,6 @@ pub fn packed_without(
 fn stripped_without(source: Image, spare: Features, left_out: [Bool]) -> Stripped {
   proved require source.is_well_formed() and left_out.size == spare.names.size
 
-  if not left_out.has(true) { return strip.strip(source) }
-  strip.strip(with_stubs(source, spare, left_out))
+  stubbed = stubs.leave_out(source, spare, left_out)
+  strip.strip(stubbed else source)
 }

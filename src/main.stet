@@ -8,12 +8,11 @@ import ./features { Features }
 import ./fit { Limit }
 import ./image { Image, World }
 import ./listing
-import ./mark
 import ./names { Naming }
+import ./outcome { Outcome }
 import ./packed
 import ./show
-import ./strip { Stripped }
-import ./stubs
+import ./strip
 
 // Strips a saved object world down to what can run. An image may be a listing or a packed image.
 type Command =
@@ -95,6 +94,16 @@ fn load_features(given: cli.File?, source: Image) -> Features {
   }
 
   features.read(contents, source) catch e { fail bad_input(file, "{e}") }
+}
+
+// What `strip` and `why` read.
+type Inputs { original: Original, spare: Features }
+  claim @original.world.is_well_formed() and @spare.is_for(@original.world.image)
+
+fn load_inputs(file: cli.File, fitting: Fitting) -> Inputs {
+  original = load(file)
+  spare = load_features(fitting.features, original.world.image)
+  Inputs { original, spare }
 }
 
 fn bad_input(file: cli.File, reason: Str) -> Failure {
@@ -195,22 +204,18 @@ fn print(write: fn(fn([u8]) fails io.Error) fails io.Error) {
   }
 }
 
-fn choose(original: Original, spare: Features, fitting: Fitting) -> List<Bool> {
-  proved require original.world.is_well_formed() and spare.is_for(original.world.image)
+// Chooses the features to leave out, and finds what's live without them.
+fn decide(inputs: Inputs, fitting: Fitting) -> Outcome {
+  from inputs
 
-  fit.choose(original.world.image, spare, fitting.naming(), fitting.limit) catch e {
+  (original, spare) = (inputs.original, inputs.spare)
+  left_out = fit.choose(original.world.image, spare, fitting.naming(), fitting.limit) catch e {
     how = if spare.names.is_empty() { "" } else { " with every feature left out" }
     message = "{original.file.text()} strips to {e.size} bytes{how}, and the limit is {e.limit}"
     fail Failure { trouble: :too_large, message }
   }
-}
 
-// Returns none if nothing is left out, so that the world isn't copied.
-fn stubbed_world(world: World, spare: Features, left_out: [Bool]) -> World? {
-  proved require world.is_well_formed() and left_out.size == spare.names.size
-
-  if not left_out.has(true) { return none }
-  World { image: stubs.with_stubs(world.image, spare, left_out), labels: world.labels }
+  Outcome(original.world, spare, left_out)
 }
 
 fn save_stripped(file: cli.File, options: Strip, fitting: Fitting) {
@@ -246,25 +251,30 @@ fn save_stripped(file: cli.File, options: Strip, fitting: Fitting) {
       }
   }
 
-  original = load(file)
-  source = original.world.image
-  spare = load_features(fitting.features, source)
-  left_out = choose(original, spare, fitting)
-  stubbed = stubbed_world(original.world, spare, left_out)
-  world = stubbed else original.world
-  Stripped { marks, plan, small } = strip.strip(world.image)
+  inputs = load_inputs(file, fitting)
+  outcome = decide(inputs, fitting)
+  (world, marks, losses) = (outcome.world(), outcome.marks, outcome.losses)
+  (plan, small) = strip.keep_live(world.image, marks)
   named = names.apply(fitting.naming(), small)
   contents = packed.encode(named)
 
   // This comes first, so that the image is saved even if the report is piped to `head`.
-  save(original, options.out, contents)
-  losses = stubs.losses(source, spare, left_out, marks)
-  size_before = original.packed_size else packed.encode(source).size
+  save(inputs.original, options.out, contents)
+  source = inputs.original.world.image
+  size_before = inputs.original.packed_size else packed.encode(source).size
   totals = explain.summary(source, named, size_before, contents.size)
   print(add => {
     explain.report(world, marks, plan, losses, options.dropped, line => add(line))
     explain.undefined(world, marks, line => add(line))
-    explain.choices(source, spare, fitting.naming(), left_out, marks, losses, line => add(line))
+    explain.choices(
+      source,
+      inputs.spare,
+      fitting.naming(),
+      outcome.left_out,
+      marks,
+      losses,
+      line => add(line),
+    )
     add(totals)
   })
 }
@@ -284,18 +294,12 @@ fn save_packed(file: cli.File, options: Pack) {
 }
 
 fn why(file: cli.File, name: Str, fitting: Fitting) {
-  original = load(file)
-  source = original.world.image
-  spare = load_features(fitting.features, source)
-  id = source.find_method(name)
+  inputs = load_inputs(file, fitting)
+  id = inputs.original.world.image.find_method(name)
     else fail Failure { trouble: :bad_request, message: "{file.text()} has no method {name}" }
 
-  left_out = choose(original, spare, fitting)
-  stubbed = stubbed_world(original.world, spare, left_out)
-  world = stubbed else original.world
-  marks = mark.mark(world.image)
-  losses = stubs.losses(source, spare, left_out, marks)
-  print(add => explain.why(world, marks, losses, id, line => add(line)))
+  outcome = decide(inputs, fitting)
+  print(add => explain.why(outcome.world(), outcome.marks, outcome.losses, id, line => add(line)))
 }
 
 fn run(command: Command) {

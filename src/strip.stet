@@ -51,8 +51,7 @@ pub fn strip(source: Image) -> Stripped {
   claim has_same_contents(result.plan, source, result.small)
 
   marks = mark.mark(source)
-  plan = compact.plan(source, marks)
-  small = plan.apply(source)
+  (plan, small) = keep_live(source, marks)
 
   prove every class: ClassId {
     every message: MessageId {
@@ -72,6 +71,16 @@ pub fn strip(source: Image) -> Stripped {
   }
 
   Stripped { marks, plan, small }
+}
+
+// The rest of `strip`, for a caller that has marked the image already.
+pub fn keep_live(source: Image, marks: Marks) -> (Plan, Image) {
+  proved require identical(marks.source, source)
+  proved require rules.is_complete(source, thing => marks.has(thing))
+
+  plan = compact.plan(source, marks)
+  small = plan.apply(source)
+  (plan, small)
 }
 
 spec fn is_called(marks: Marks, method: MethodId) -> Bool {

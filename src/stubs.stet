@@ -40,6 +40,14 @@ spec fn has_right_body(
   }
 }
 
+// Returns the image with its stubs in place, or none if nothing is left out, since `source` is that
+// image already. It's the usual case, and this saves copying a large image and marking it twice.
+pub fn leave_out(source: Image, spare: Features, left_out: [Bool]) -> Image? {
+  proved require source.is_well_formed() and left_out.size == spare.names.size
+
+  if left_out.has(true) { with_stubs(source, spare, left_out) } else { none }
+}
+
 // Everything keeps its number, and a stub keeps its place, so it still overrides.
 pub fn with_stubs(source: Image, spare: Features, left_out: [Bool]) -> Image {
   proved require source.is_well_formed() and left_out.size == spare.names.size
@@ -124,16 +132,10 @@ pub spec fn Losses.account_for(self, source: Image, marks: Marks) -> Bool {
 pub fn losses(source: Image, spare: Features, left_out: [Bool], marks: Marks) -> Losses {
   proved require source.is_well_formed() and left_out.size == spare.names.size
   proved require marks.source.methods.size == source.methods.size
-  proved require if not left_out.has(true) and mark.mark(source) returns whole {
-    identical(marks, whole)
-  }
-
   claim result.account_for(source, marks)
 
-  var found = Losses {}
-  if not left_out.has(true) { return found }
-
   whole = mark.mark(source)
+  var found = Losses {}
   for id: MethodId, _ in source.methods {
     invariant every done: MethodId {
       if Int(done) < Int(id) and whole.has(:method(done)) {
