@@ -2,10 +2,9 @@
 // object.
 import ./compact { Plan }
 import ./features { Features }
-import ./fit
+import ./fit { Fitter }
 import ./image { ClassId, Image, MessageId, MethodId, World }
 import ./mark { Actor, Marks, Step, Thing }
-import ./names { Naming }
 import ./rules { is_reason }
 import ./stubs { Losses }
 
@@ -104,25 +103,22 @@ fn undefined_messages(source: Image, marks: Marks) -> List<MessageId> {
   found
 }
 
-// Passes `add` a line for each feature. `source` has no stubs, and `marks` are those with them.
+// Passes `add` a line for each feature. `marks` are those with the stubs in place.
 pub fn choices<E>(
-  source: Image,
-  spare: Features,
-  naming: Naming,
+  fitter: Fitter,
   left_out: [Bool],
   marks: Marks,
   losses: Losses,
   add: fn(Str) fails E,
 ) {
-  proved require source.is_well_formed() and left_out.size == spare.names.size
-  proved require spare.is_for(marks.source) and losses.account_for(source, marks)
+  proved require left_out.size == fitter.spare.names.size
+  proved require fitter.spare.is_for(marks.source) and losses.account_for(fitter.source, marks)
 
+  (source, spare) = (fitter.source, fitter.spare)
   for feature, fate in fates(proof_only(source), spare, left_out, marks, losses) {
     verdict = match fate {
-      :left_out =>
-        "left out, {fit.size_if_reversed(source, spare, naming, left_out, feature)} bytes with it"
-      :kept =>
-        "kept, {fit.size_if_reversed(source, spare, naming, left_out, feature)} bytes without it"
+      :left_out => "left out, {fitter.size_if_reversed(left_out, feature)} bytes with it"
+      :kept => "kept, {fitter.size_if_reversed(left_out, feature)} bytes without it"
       :lost => "lost"
       :unused => "unused"
     }

@@ -24,12 +24,12 @@ test "the choice is the model's, at every limit where it could change" {
   var partial = 0
   for seed in 0..1000 {
     world = generated(seed, naming)
-    (source, sizes) = (world.source, all_sizes(world))
-    spare = features.read(world.features_file(), source)
-    expect choose(source, spare, naming, none) == List.filled(world.features.size, false)
+    spare = features.read(world.features_file(), world.source)
+    (fitter, sizes) = (Fitter(world.source, spare, naming), all_sizes(world))
+    expect fitter.choose(none) == List.filled(world.features.size, false)
     for bytes in Set.of(sizes.values().flat_map(size => [size - 1, size])) {
       expected = model.left_out_of(world.features.size, bytes, tried => sizes[tried])
-      found = choose(source, spare, naming, Limit { bytes }) catch e {
+      found = fitter.choose(Limit { bytes }) catch e {
         expect expected is none and e.size == sizes[world.all_left_out()]
         continue
       }
@@ -44,11 +44,10 @@ test "the choice is the model's, at every limit where it could change" {
 
 // Measures each choice once, and follows its overrun to every choice that has more features.
 fn expect_true_overruns(world: ModelFit, sizes: Map<List<Bool>, Size>) {
-  (source, naming) = (world.source, world.naming)
-  spare = features.read(world.features_file(), source)
+  spare = features.read(world.features_file(), world.source)
+  fitter = Fitter(world.source, spare, world.naming)
   for tried, size in sizes {
-    measured =
-      overrun_of(source, spare, naming, tried, Limit { bytes: 0 }) else panic("no image is empty")
+    measured = fitter.overrun_of(tried, Limit { bytes: 0 }) else panic("no image is empty")
     expect measured.bytes == size
     for later, later_size in sizes {
       if any feature in 0..tried.size { later[feature] and not tried[feature] } { continue }
@@ -112,8 +111,9 @@ fn chosen_with_room(room: Int, sizes: [(Int, Int)]) -> List<Bool> {
 
   source = listing.read("{text}{calls}end").image
   spare = features.read("{wishes}end", source)
-  bytes = size_of(source, spare, :long, List.filled(sizes.size, true)) + room
-  choose(source, spare, :long, Limit { bytes })
+  fitter = Fitter(source, spare, :long)
+  bytes = fitter.size_of(List.filled(sizes.size, true)) + room
+  fitter.choose(Limit { bytes })
 }
 
 test "the room that a large stub gives up goes to the earliest feature that can use it" {
@@ -149,7 +149,8 @@ test "the room that built names give up goes to the earliest feature that can us
     """).image
   wishes = List.filled_by(3, index => "feature f{index}\nstub A.m{index} 78\n").join("")
   spare = features.read("{wishes}end", source)
-  bytes = size_of(source, spare, :short, [true, true, true])
-  expect size_of(source, spare, :short, [true, false, true]) == bytes - 10
-  expect choose(source, spare, :short, Limit { bytes }) == [false, false, true]
+  fitter = Fitter(source, spare, :short)
+  bytes = fitter.size_of([true, true, true])
+  expect fitter.size_of([true, false, true]) == bytes - 10
+  expect fitter.choose(Limit { bytes }) == [false, false, true]
 }

@@ -5,7 +5,7 @@ import io
 import system
 import ./explain
 import ./features { Features }
-import ./fit { Limit }
+import ./fit { Fitter, Limit }
 import ./image { Image, World }
 import ./listing
 import ./names { Naming }
@@ -209,13 +209,14 @@ fn decide(inputs: Inputs, fitting: Fitting) -> Outcome {
   from inputs
 
   (original, spare) = (inputs.original, inputs.spare)
-  left_out = fit.choose(original.world.image, spare, fitting.naming(), fitting.limit) catch e {
+  fitter = Fitter(original.world.image, spare, fitting.naming())
+  left_out = fitter.choose(fitting.limit) catch e {
     how = if spare.names.is_empty() { "" } else { " with every feature left out" }
     message = "{original.file.text()} strips to {e.size} bytes{how}, and the limit is {e.limit}"
     fail Failure { trouble: :too_large, message }
   }
 
-  Outcome(original.world, spare, left_out)
+  Outcome(original.world, fitter, left_out)
 }
 
 fn save_stripped(file: cli.File, options: Strip, fitting: Fitting) {
@@ -225,13 +226,13 @@ fn save_stripped(file: cli.File, options: Strip, fitting: Fitting) {
   claim before save(_, _, saved) {
     any load returned loaded {
       any load_features(given, _) returned wanted {
-        any fit.choose(whole, offered, naming, limit) returned choice {
+        any Fitter.choose(fitter, limit) returned choice {
           identical(given, fitting.features)
-            and identical(whole, loaded.world.image)
-            and identical(offered, wanted)
-            and (naming is :short) == fitting.short_names
+            and identical(fitter.source, loaded.world.image)
+            and identical(fitter.spare, wanted)
+            and (fitter.naming is :short) == fitting.short_names
             and limit == fitting.limit
-            and saved == fit.packed_without(whole, offered, naming, choice)
+            and saved == fitter.packed_without(choice)
         }
       }
     }
@@ -266,15 +267,7 @@ fn save_stripped(file: cli.File, options: Strip, fitting: Fitting) {
   print(add => {
     explain.report(world, marks, plan, losses, options.dropped, line => add(line))
     explain.undefined(world, marks, line => add(line))
-    explain.choices(
-      source,
-      inputs.spare,
-      fitting.naming(),
-      outcome.left_out,
-      marks,
-      losses,
-      line => add(line),
-    )
+    explain.choices(outcome.fitter, outcome.left_out, marks, losses, line => add(line))
     add(totals)
   })
 }
