@@ -1,16 +1,15 @@
 // Gives a stripped image short names. Everything refers by number, so nothing else has to change.
 import ./image { Image, Link, MessageId }
 import ./mark { Actor }
-import ./packed
 import ./rules { answers, does }
-import ./strip { Stripped }
+import ./strip
 
 part proofs/names
 
 // Which names a stripped image is saved with.
 pub type Naming = long | short
 
-type Initial = u8 where it == 'a' or it == 'A'
+pub type Initial = u8 where it == 'a' or it == 'A'
 
 pub fn apply(naming: Naming, take small: Image) -> Image {
   proved require small.is_well_formed()
@@ -51,7 +50,7 @@ spec fn differs_only_in_names(now: Image, before: Image) -> Bool {
     and every index, class in now.classes { class.parent == before.classes[index].parent }
 }
 
-spec fn may_build(source: Image, id: MessageId) -> Bool {
+pub spec fn may_build(source: Image, id: MessageId) -> Bool {
   source.roots.has(Link.builds(id)) or source.links.items.has(Link.builds(id))
 }
 
@@ -74,33 +73,8 @@ fn shorten(take small: Image) -> Image {
   small
 }
 
-// The most bytes that a stripped image could lose if more of `source`'s code stayed, and built
-// names that it has renamed. Each would give up a short name, but take its own spelling and a link.
-pub fn most_freed_by_building(naming: Naming, source: Image, stripped: Stripped) -> Int {
-  proved require source.is_well_formed() and stripped.small.is_well_formed()
-  proved require stripped.plan.messages.new_numbers.size == source.messages.size
-  claim never panics
-  claim result >= 0
-
-  if naming is :long { return 0 }
-
-  longest = short_name(stripped.small.messages.size, 'a').size
-  (could_be_built, built) = (built_messages(source), built_messages(stripped.small))
-  var freed = 0
-  for id: MessageId, name in source.messages {
-    invariant 0 <= freed <= Int(id) * (image.max_things + 1)
-
-    now = MessageId(stripped.plan.messages.new_numbers[Int(id)] else continue)
-    if could_be_built.has(id) and not built.has(now) {
-      freed += max(longest - name.size - packed.link_size(:builds(now)), 0)
-    }
-  }
-
-  freed
-}
-
 // The messages that the controller or any method may build.
-fn built_messages(source: Image) -> Set<MessageId> {
+pub fn built_messages(source: Image) -> Set<MessageId> {
   claim every id: MessageId { result.has(id) == may_build(source, id) }
 
   var built = Set<MessageId>()
@@ -190,7 +164,7 @@ fn next_unused(edit next: Size, edit taken: Set<Text>) -> Text {
 }
 
 // Counts from 0: a to z, then aa, ab and on to zz, then aaa.
-fn short_name(number: Size, first: Initial) -> Text {
+pub fn short_name(number: Size, first: Initial) -> Text {
   proved require number < 1 << 40
   claim result.bytes == spelling(number + 1, first) and result.size <= number + 1
 
