@@ -1,10 +1,9 @@
-// Says in words why each method stayed or went. As in a listing, #hit is a message and @table is an
-// object.
+// Puts the report and `why`'s answer into words. As in a listing, #hit is a message and @table is
+// an object.
 import ./compact { Plan }
-import ./features { Features }
-import ./fit { Fitter }
 import ./image { ClassId, Image, MessageId, MethodId, World }
 import ./mark { Actor, Marks, Step, Thing }
+import ./outcome { Fate }
 import ./rules { is_reason }
 import ./stubs { Losses }
 
@@ -103,59 +102,20 @@ fn undefined_messages(source: Image, marks: Marks) -> List<MessageId> {
   found
 }
 
-// Passes `add` a line for each feature. `marks` are those with the stubs in place.
-pub fn choices<E>(
-  fitter: Fitter,
-  left_out: [Bool],
-  marks: Marks,
-  losses: Losses,
-  add: fn(Str) fails E,
-) {
-  proved require left_out.size == fitter.spare.names.size
-  proved require fitter.spare.is_for(marks.source) and losses.account_for(fitter.source, marks)
+// Passes `add` a line for each feature.
+pub fn feature_lines<E>(names: [Text], fates: [Fate], add: fn(Str) fails E) {
+  proved require names.size == fates.size
 
-  (source, spare) = (fitter.source, fitter.spare)
-  for feature, fate in fates(proof_only(source), spare, left_out, marks, losses) {
-    verdict = match fate {
-      :left_out => "left out, {fitter.size_if_reversed(left_out, feature)} bytes with it"
-      :kept => "kept, {fitter.size_if_reversed(left_out, feature)} bytes without it"
+  for feature, fate in fates {
+    words = match fate {
+      :left_out(size) => "left out, {size} bytes with it"
+      :kept(size) => "kept, {size} bytes without it"
       :lost => "lost"
       :unused => "unused"
     }
 
-    add("feature {spare.names[feature]}: {verdict}\n")
+    add("feature {names[feature]}: {words}\n")
   }
-}
-
-// What has become of a feature.
-type Fate = left_out | kept | lost | unused
-
-fn fates(
-  source: ProofOnly<Image>,
-  spare: Features,
-  left_out: [Bool],
-  marks: Marks,
-  losses: Losses,
-) -> List<Fate> {
-  proved require source.is_well_formed() and left_out.size == spare.names.size
-  proved require spare.is_for(marks.source) and losses.account_for(source, marks)
-  claim result.size == spare.names.size
-
-  // Rule 14: a feature is never unused if one of its methods would stay with nothing left out.
-  claim every id, stub in spare.stubs {
-    if mark.mark(source) returns whole and whole.has(:method(id)) {
-      result[stub.feature] is not :unused
-    }
-  }
-
-  var found: List<Fate> = left_out.map(is_out => if is_out { :left_out } else { :unused })
-  for id, stub in spare.stubs {
-    edit fate = found[stub.feature]
-    if fate is :left_out | :kept { continue }
-    if marks.is_live(:method(id)) { fate = :kept } else if losses.lost.has(id) { fate = :lost }
-  }
-
-  found
 }
 
 pub fn summary(before: Image, after: Image, size_before: Size, size_after: Size) -> Text {

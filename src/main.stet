@@ -207,6 +207,9 @@ fn print(write: fn(fn([u8]) fails io.Error) fails io.Error) {
 // Chooses the features to leave out, and finds what's live without them.
 fn decide(inputs: Inputs, fitting: Fitting) -> Outcome {
   from inputs
+  claim if succeeds {
+    identical(result.whole, inputs.original.world) and identical(result.fitter.spare, inputs.spare)
+  }
 
   (original, spare) = (inputs.original, inputs.spare)
   fitter = Fitter(original.world.image, spare, fitting.naming())
@@ -267,7 +270,7 @@ fn save_stripped(file: cli.File, options: Strip, fitting: Fitting) {
   print(add => {
     explain.report(world, marks, plan, losses, options.dropped, line => add(line))
     explain.undefined(world, marks, line => add(line))
-    explain.choices(outcome.fitter, outcome.left_out, marks, losses, line => add(line))
+    explain.feature_lines(inputs.spare.names, outcome.fates(), line => add(line))
     add(totals)
   })
 }
