@@ -11,6 +11,7 @@ import ./model
 import ./packed
 import ./printed
 import ./stubs { Losses }
+import ./text_file { Mistake }
 
 fn has_targets(source: Image, links: [Link]) -> Bool {
   links.all(link => match link {
@@ -143,7 +144,7 @@ test "a damaged listing is refused, or is usable" {
   var accepted = 0
   for seed in 0..tries {
     file = damaged_listing(seed)
-    found = listing.read(file) catch listing.Mistake(e) {
+    found = listing.read(file) catch Mistake(e) {
       expect 1 <= e.line <= file.count(byte => byte == '\n') + 1
       continue
     }

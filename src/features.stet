@@ -1,6 +1,8 @@
 // Reads a features file, which names what can be spared. README.md has its lines.
 import ./image { ClassId, Image, MessageId, Method, MethodId }
-import ./listing { Mistake, quoted, read_hex, read_name }
+import ./text_file {
+  Mistake, has_no_false_end, keyword_of, quoted, read_hex, read_name, split_words,
+}
 
 // What replaces a method if its feature is left out.
 pub data Stub { feature: Size, code: List<u8> }
@@ -18,12 +20,14 @@ pub spec fn Features.is_for(self, source: Image) -> Bool {
 
 pub fn Features.new() -> Features { Features {} }
 
+const noun = "features file"
+
 pub fn read(text: [u8], source: Image) -> Features fails Mistake {
   proved require source.is_well_formed()
   claim never panics
   claim if succeeds { result.is_for(source) }
 
-  read_body(listing.before_end(text.strip_prefix("\u{feff}") else text, "features file"), source)
+  read_body(text_file.body(text, noun), source)
 }
 
 // Rule 8: a file that's cut at any byte is refused, or gives just what the whole one gives.
@@ -33,22 +37,21 @@ pub proof fn is_safe_to_cut(text: [u8], size: Size, source: Image) {
     identical(found, whole)
   }
 
-  start = if text.starts_with("\u{feff}") { 3 } else { 0 }
-  if size >= start { listing.cut_has_same_end(text[start..], size - start) }
+  text_file.cut_has_same_body(text, size, noun)
 }
 
 fn read_body(body: [u8], source: Image) -> Features fails Mistake {
   proved require source.is_well_formed()
-  claim if succeeds { result.is_for(source) and listing.has_no_false_end(body) }
+  claim if succeeds { result.is_for(source) and has_no_false_end(body) }
 
   spec lines = body.parts('\n')
   directory = Directory(source)
   var reader = Reader {}, words = List<[u8]>()
   for index, line in body.split('\n') {
     invariant _rest.remaining() == lines[index..]
-    invariant every done in lines[..index] { not listing.keyword_of(done).starts_with("end") }
+    invariant every done in lines[..index] { not keyword_of(done).starts_with("end") }
 
-    if not listing.split_words(line, edit words) { continue }
+    if not split_words(line, edit words) { continue }
     match words[0].utf8() else "" {
       "feature" => reader.add_feature(index + 1, words[1..])
       "stub" => reader.add_stub(index + 1, words[1..], directory)

@@ -1,4 +1,5 @@
 import random
+import ./listing
 
 fn source() -> Image {
   listing.read("controller\nclass A\nmethod m\nmethod at:put:\nclass B < A\nmethod end\nend").image

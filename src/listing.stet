@@ -2,18 +2,14 @@
 //
 // A line may refer to something that's declared further down, so there are two passes. The first
 // numbers the declarations, and the second reads their bodies.
-import codec
 import ./image {
   Class, ClassId, Image, Link, MessageId, Method, MethodId, Object, ObjectId, Slot, World,
 }
+import ./text_file {
+  Mistake, has_no_false_end, keyword_of, quoted, read_hex, read_name, split_words,
+}
 
 part proofs/listing
-
-pub data Mistake { line: Int, problem: Text }
-
-Mistake is Shown {
-  fn text(self) -> Text { "line {@line}: {@problem}" }
-}
 
 // The declaration that the following lines belong to.
 type Section = other | controller | method | object
@@ -49,12 +45,14 @@ type Reader {
   claim @world.image.has_ordered_methods()
   claim @world.image.refers_only_below(declared(@world))
 
+const noun = "listing"
+
 pub fn read(text: [u8]) -> World fails Mistake {
   require text.size <= image.max_file_size
   claim never panics
   claim if succeeds { result.is_well_formed() }
 
-  read_body(before_end(text.strip_prefix("\u{feff}") else text, "listing"))
+  read_body(text_file.body(text, noun))
 }
 
 // Rule 8: a listing that's cut at any byte is refused, or gives just what the whole one gives.
@@ -62,50 +60,7 @@ pub proof fn is_safe_to_cut(text: [u8], size: Size) {
   require size <= text.size <= image.max_file_size
   claim if read(text) returns whole and read(text[..size]) returns found { identical(found, whole) }
 
-  start = if text.starts_with("\u{feff}") { 3 } else { 0 }
-  if size >= start { cut_has_same_end(text[start..], size - start) }
-}
-
-// Returns all that's above the `end` line. This comes before any other reading, since a listing
-// that's cut short can seem to have almost any mistake. `noun` is what a message calls the file.
-pub fn before_end(text: [u8], noun: Str) -> [u8] fails Mistake {
-  from text
-  claim if succeeds { end_offset(text) is some(at) and result == text[..at] }
-
-  var end: Size? = none, at = 0, line_number = 1
-  loop {
-    invariant 0 <= at <= text.size and 1 <= line_number <= at + 1
-    invariant end_offset(text) == (end else end_offset(text[at..]).map(offset => at + offset))
-
-    (line, rest) = text[at..].cut('\n')
-
-    // An editor may show this as two lines, and the second would be lost in the first.
-    if line.trim().has('\r') {
-      problem = "there's a carriage return inside this line, which has to end with a line feed"
-      fail Mistake { line: line_number, problem }
-    }
-
-    if line.words().first() is some(keyword) and not keyword.starts_with("//") {
-      if end is not none {
-        fail Mistake { line: line_number, problem: "only comments may follow the 'end' line" }
-      }
-
-      if keyword == "end".bytes {
-        if line.words().count() > 1 {
-          fail Mistake { line: line_number, problem: "expected 'end' on a line by itself" }
-        }
-
-        end = at
-      }
-    }
-
-    if rest is none or rest == "".bytes { break }
-    at += line.size + 1
-    line_number += 1
-  }
-
-  if end is some(size) { return text[..size] }
-  fail Mistake { line: line_number, problem: "the {noun} has no 'end' line and may be cut short" }
+  text_file.cut_has_same_body(text, size, noun)
 }
 
 fn read_body(body: [u8]) -> World fails Mistake {
@@ -166,41 +121,7 @@ fn Reader.second_pass(edit self, text: [u8]) {
   @begin(:other)
 }
 
-// Puts a line's words in `words`, and returns false if it's blank or a comment.
-pub fn split_words(line: [u8], edit words: List<[u8]>) -> Bool {
-  from line
-  claim words == line.word_list()
-  claim result == (words.size > 0 and not words[0].starts_with("//"))
-
-  words.clear()
-  for word in line.words() { words.push(word) }
-  words.size > 0 and not words[0].starts_with("//")
-}
-
-const max_quoted_bytes = 40
-
-// A file that isn't a listing at all may be one enormous word, so a message shows just its start.
-pub fn quoted(word: [u8]) -> Text {
-  ellipsis = if word.size > max_quoted_bytes { "..." } else { "" }
-  "'{word.first_items(max_quoted_bytes).utf8_lossy()}{ellipsis}'"
-}
-
 fn Reader.mistake(self, take problem: Text) -> Mistake { Mistake { line: @line, problem } }
-
-pub fn read_name(line: Int, word: [u8]) -> Str {
-  from word
-
-  if image.is_name(word) and word.utf8() is some(name) { return name }
-  fail Mistake {
-    line,
-    problem: "{quoted(word)} isn't a name, which has only letters, digits, _ and :",
-  }
-}
-
-pub fn read_hex(line: Int, word: [u8]) -> List<u8> {
-  codec.from_hex(word)
-    else fail Mistake { line, problem: "{quoted(word)} isn't pairs of hex digits" }
-}
 
 // The first pass.
 fn Reader.declare(edit self, keyword: [u8], words: [[u8]]) {

@@ -1,5 +1,4 @@
-// Why the two passes agree on how many methods and objects there are, why their ids fit, and why
-// a cut can't move the `end` line.
+// Why the two passes agree on how many methods and objects there are, and why their ids fit.
 part of listing
 
 spec fn declared(world: World) -> image.Counts {
@@ -13,8 +12,6 @@ spec fn Reader.name_count(self) -> Int {
     + @world.image.methods.size
     + @world.labels.size
 }
-
-pub spec fn keyword_of(line: [u8]) -> [u8] { line.word_list().first() else [] }
 
 spec fn count_of(lines: [[u8]], keyword: [u8]) -> Int {
   lines.count(line => keyword_of(line) == keyword)
@@ -70,40 +67,4 @@ proof fn words_fit(text: [u8]) {
   decreases text.size
 
   if text.find('\n') is some(at) { words_fit(text[at + 1..]) }
-}
-
-// Where the first `end` line begins.
-spec fn end_offset(text: [u8]) -> Int? {
-  decreases text.size
-  claim if result is some(at) { 0 <= at <= text.size }
-
-  (line, rest) = text.cut('\n')
-  if keyword_of(line) == "end".bytes { return 0 }
-  line.size + 1 + try end_offset(try rest)
-}
-
-// Whether no line could be cut down to an `end` line, as one that began with `endless` could.
-pub spec fn has_no_false_end(text: [u8]) -> Bool {
-  every line in text.parts('\n') { not keyword_of(line).starts_with("end") }
-}
-
-proof fn cut_keyword(line: [u8], size: Int) {
-  require 0 <= size <= line.size
-  claim keyword_of(line).starts_with(keyword_of(line[..size]))
-}
-
-pub proof fn cut_has_same_end(text: [u8], size: Int) {
-  require 0 <= size <= text.size
-  claim if end_offset(text) is some(at) and has_no_false_end(text[..at]) {
-    end_offset(text[..size]) is none or end_offset(text[..size]) == at
-  }
-
-  decreases text.size
-
-  line = text.cut('\n').0
-  if size <= line.size {
-    cut_keyword(line, size)
-  } else {
-    cut_has_same_end(text[line.size + 1..], size - line.size - 1)
-  }
 }
