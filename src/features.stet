@@ -1,5 +1,6 @@
 // Reads a features file, which names what can be spared. README.md has its lines.
-import ./image { ClassId, Image, MessageId, Method, MethodId }
+import ./directory { Directory }
+import ./image { Image, MethodId }
 import ./text_file {
   Mistake, has_no_false_end, keyword_of, quoted, read_hex, read_name, split_words,
 }
@@ -103,37 +104,4 @@ fn Reader.add_stub(edit self, line: Int, words: [[u8]], directory: Directory) {
   for word in words[1..] { code.extend(read_hex(line, word)) }
   @features.stubs[id] = Stub { feature: @features.names.size - 1, code }
   @bare_line = none
-}
-
-// Finds methods by name. `Image.find_method` would search the whole image for each stub.
-type Directory {
-  classes: Map<Text, ClassId> = Map(),
-  messages: Map<Text, MessageId> = Map(),
-  methods: Map<Method, MethodId> = Map(),
-}
-
-fn Directory.new(source: Image) -> Directory {
-  proved require source.is_well_formed()
-  claim every _, id in result.methods { Int(id) < source.methods.size }
-
-  var directory = Directory {}
-  for id: ClassId, class in source.classes { directory.classes[class.name] = id }
-  for id: MessageId, name in source.messages { directory.messages[name] = id }
-  for id: MethodId, method in source.methods { directory.methods[method] = id }
-  directory
-}
-
-fn Directory.method(self, line: Int, word: [u8]) -> MethodId {
-  (class_word, some(message_word)) = word.cut('.')
-    else fail Mistake { line, problem: "expected CLASS.METHOD, and not {quoted(word)}" }
-
-  class_name = read_name(line, class_word)
-  owner = @classes.get(class_name)
-    else fail Mistake { line, problem: "there's no class {class_name}" }
-  name = read_name(line, message_word)
-  if @messages.get(name) is some(message) and @methods.get(Method { owner, message }) is some(id) {
-    return id
-  }
-
-  fail Mistake { line, problem: "class {class_name} has no method {name} of its own" }
 }

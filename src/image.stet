@@ -63,16 +63,22 @@ pub fn Image.method_name(self, id: MethodId) -> Text {
   "{@classes[method.owner].name}.{@messages[method.message]}"
 }
 
-// Undoes `method_name`.
+// Takes CLASS.METHOD apart, into the class's name and the message's.
+pub fn split_method_name(name: [u8]) -> ([u8], [u8])? {
+  (class_name, message_name) = name.cut('.')
+  (class_name, try message_name)
+}
+
+// Undoes `method_name`. It searches the image, which for one name is quicker than a Directory.
 pub fn Image.find_method(self, name: Str) -> MethodId? {
   proved require @is_well_formed()
   claim never panics
   claim if result is some(id) { Int(id) < @methods.size }
 
-  (class_name, message_name) = name.cut('.')
+  (class_name, message_name) = try split_method_name(name)
   wanted = Method {
-    owner: ClassId(try @classes.find_where(class => class.name == class_name)),
-    message: MessageId(try @messages.find_where(message => message == message_name)),
+    owner: ClassId(try @classes.find_where(class => class.name.bytes == class_name)),
+    message: MessageId(try @messages.find_where(message => message.bytes == message_name)),
   }
 
   MethodId(try @methods.find(wanted))

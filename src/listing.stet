@@ -2,6 +2,7 @@
 //
 // A line may refer to something that's declared further down, so there are two passes. The first
 // numbers the declarations, and the second reads their bodies.
+import ./directory { Directory }
 import ./image {
   Class, ClassId, Image, Link, MessageId, Method, MethodId, Object, ObjectId, Slot, World,
 }
@@ -20,26 +21,24 @@ type Reader {
   section: Section = :other,
   open_class: ClassId? = none,  // the class that a method would belong to
   has_controller: Bool = false,
-  messages: Map<Text, MessageId> = Map(),
-  classes: Map<Text, ClassId> = Map(),
-  methods: Map<(ClassId, MessageId), MethodId> = Map(),
+  directory: Directory = Directory {},
   objects: Map<Text, ObjectId> = Map(),
 }
   // Each Map is an index of its list, so a name that's already taken is noticed.
-  claim @messages.size == @world.image.messages.size
-  claim every _, id in @messages { Int(id) < @messages.size }
+  claim @directory.messages.size == @world.image.messages.size
+  claim every _, id in @directory.messages { Int(id) < @directory.messages.size }
   claim every index, name in @world.image.messages {
-    @messages.get(name) is some(id) and Int(id) == index
+    @directory.messages.get(name) is some(id) and Int(id) == index
   }
-  claim @classes.size == @world.image.classes.size
-  claim every _, id in @classes { Int(id) < @classes.size }
-  claim every class in @world.image.classes { @classes.has(class.name) }
-  claim every _, id in @methods { Int(id) < @world.image.methods.size }
-  claim every method in @world.image.methods { @methods.has((method.owner, method.message)) }
+  claim @directory.classes.size == @world.image.classes.size
+  claim every _, id in @directory.classes { Int(id) < @directory.classes.size }
+  claim every class in @world.image.classes { @directory.classes.has(class.name) }
+  claim every _, id in @directory.methods { Int(id) < @world.image.methods.size }
+  claim every method in @world.image.methods { @directory.methods.has(method) }
   claim every _, id in @objects { Int(id) < @world.labels.size }
 
   // What's been read so far is sound. An object may be referred to once it has a label.
-  claim if @open_class is some(id) { Int(id) == @classes.size - 1 }
+  claim if @open_class is some(id) { Int(id) == @directory.classes.size - 1 }
   claim @world.image.has_unique_names()
   claim @world.image.has_parents_first()
   claim @world.image.has_ordered_methods()
@@ -159,19 +158,19 @@ fn Reader.declare_class(edit self, words: [[u8]]) {
   }
 
   name = read_name(@line, words[0])
-  if @classes.has(name) { fail @mistake("class {name} is declared twice") }
+  if @directory.classes.has(name) { fail @mistake("class {name} is declared twice") }
 
   var parent: ClassId? = none
   if has_parent {
     parent_name = read_name(@line, words[2])
-    parent = @classes.get(parent_name)
+    parent = @directory.classes.get(parent_name)
     if parent is none {
       fail @mistake("class {parent_name} has to be declared before {name}")
     }
   }
 
-  id = ClassId(@classes.size)
-  @classes[name] = id
+  id = ClassId(@directory.classes.size)
+  @directory.classes[name] = id
   @open_class = id
   @world.image.classes.push(Class { name, parent })
 }
@@ -187,7 +186,7 @@ fn Reader.declare_method(edit self, words: [[u8]]) {
   owner = @open_class else fail @mistake("a method has to follow its class")
   method = Method { owner, message: @message(word) }
   id = MethodId(@world.image.methods.size)
-  first = @methods.get_or_insert((method.owner, method.message), id)
+  first = @directory.methods.get_or_insert(method, id)
   if first != id {
     fail @mistake("method {@world.image.method_name(first)} is declared twice")
   }
@@ -228,7 +227,7 @@ fn Reader.fill(edit self, keyword: [u8], words: [[u8]]) {
     "method" => @begin(:method)
     "object" => {
       @begin(:object)
-      @world.image.objects.push(Object { class: @class(words[1]) })
+      @world.image.objects.push(Object { class: @directory.class(@line, words[1]) })
     }
     "controller" => {
       if words.size > 0 { fail @mistake("expected 'controller' on a line by itself") }
@@ -237,8 +236,8 @@ fn Reader.fill(edit self, keyword: [u8], words: [[u8]]) {
     }
     "sends" => for word in words { @add_link(:sends(@message(word))) }
     "builds" => for word in words { @add_link(:builds(@message(word))) }
-    "creates" => for word in words { @add_link(:creates(@class(word))) }
-    "calls" => for word in words { @add_link(:calls(@method(word))) }
+    "creates" => for word in words { @add_link(:creates(@directory.class(@line, word))) }
+    "calls" => for word in words { @add_link(:calls(@directory.method(@line, word))) }
     "uses" => for word in words { @add_link(:uses(@object(word))) }
     "code" => {
       if @section != :method { fail @mistake("only a method has code") }
@@ -287,33 +286,15 @@ fn Reader.message(edit self, word: [u8]) -> MessageId {
   claim 0 <= @world.image.messages.size - old @world.image.messages.size <= 1
 
   name = read_name(@line, word)
-  next = MessageId(@messages.size)
-  id = @messages.get_or_insert(name, next)
+  next = MessageId(@directory.messages.size)
+  id = @directory.messages.get_or_insert(name, next)
   if id == next { @world.image.messages.push(name) }
   id
-}
-
-fn Reader.class(self, word: [u8]) -> ClassId {
-  name = read_name(@line, word)
-  @classes.get(name) else fail @mistake("there's no class {name}")
 }
 
 fn Reader.object(self, word: [u8]) -> ObjectId {
   label = read_name(@line, word)
   @objects.get(label) else fail @mistake("there's no object {label}")
-}
-
-fn Reader.method(self, word: [u8]) -> MethodId {
-  (class_word, some(message_word)) =
-    word.cut('.') else fail @mistake("expected CLASS.METHOD, and not {quoted(word)}")
-
-  owner = @class(class_word)
-  name = read_name(@line, message_word)
-  if @messages.get(name) is some(message) and @methods.get((owner, message)) is some(id) {
-    return id
-  }
-
-  fail @mistake("class {@world.image.classes[owner].name} has no method {name} of its own")
 }
 
 fn Reader.slot(edit self, word: [u8]) -> Slot {
