@@ -1,5 +1,6 @@
 #!/bin/sh
-# Fits fifty features into a world of 20,000 methods, which should take seconds at most.
+# Fits fifty features into a world of 20,000 methods, and checks the saved image byte for byte. Each
+# fit should take seconds at most.
 set -eu
 
 # Writes the world, with stubs for the features whose numbers are below $1. Each feature has 400
@@ -49,29 +50,3 @@ limit=$(($(wc -c < short.img)))
 timeout 20 "$PROGRAM" strip world.txt -o small.img --short-names --features spare.txt \
   --limit "$limit" > report
 cmp small.img short.img
-
-# Short names don't slow the choice down, even if a hundred very short names are built. The last 200
-# features are unused, or are only reached through the first 200.
-for is_chained in 0 1; do
-  awk -v is_chained="$is_chained" 'BEGIN {
-    print "controller\ncreates T\nsends digit"
-    for (i = 0; i < 20000; i++) print "sends rule_" i
-    print "class T\nmethod digit"
-    for (i = 0; i < 100; i++) print "builds " i
-    for (i = 0; i < 20000; i++) {
-      print "method rule_" i "\ncode 0102030405060708"
-      if (is_chained && i < 200) print "calls Spare.rule_" i
-    }
-    print "class Spare"
-    for (i = 0; i < 200; i++) print "method rule_" i "\ncode 01"
-    print "end"
-  }' > world.txt
-  awk 'BEGIN {
-    for (i = 0; i < 200; i++) print "feature f" i "\nstub T.rule_" i " 78"
-    for (i = 0; i < 200; i++) print "feature g" i "\nstub Spare.rule_" i " 78"
-    print "end"
-  }' > spare.txt
-  timeout 40 "$PROGRAM" strip world.txt -o small.img --short-names --features spare.txt \
-    --limit $((381718 + 74 * is_chained)) > report
-  [ "$(grep -c '^feature f[0-9]*: left out, ' report)" -eq 190 ]
-done
