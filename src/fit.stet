@@ -1,5 +1,5 @@
 // Fits a stripped image into the controller, by choosing which features to leave out.
-import ./features { Features }
+import ./features_file { Features }
 import ./image { Image, MessageId }
 import ./names { Naming }
 import ./packed
@@ -29,32 +29,32 @@ pub data TooLarge { size: Size, limit: Limit }
 // each feature, which is set if it's left out.
 pub type Fitter {
   pub readonly source: read Image,
-  pub readonly spare: read Features,
+  pub readonly features: read Features,
   pub readonly naming: Naming,
 }
-  claim @source.is_well_formed() and @spare.is_for(@source)
+  claim @source.is_well_formed() and @features.is_for(@source)
 
-pub fn Fitter.new(source: Image, spare: Features, naming: Naming) -> Fitter {
-  proved require source.is_well_formed() and spare.is_for(source)
+pub fn Fitter.new(source: Image, features: Features, naming: Naming) -> Fitter {
+  proved require source.is_well_formed() and features.is_for(source)
 
-  Fitter { source, spare, naming }
+  Fitter { source, features, naming }
 }
 
 // Leaves every feature out, and then puts back the earliest that fits, until none does.
 pub fn Fitter.choose(self, limit: Limit?) -> List<Bool> fails TooLarge {
   claim never panics
   claim terminates
-  claim if succeeds { result.size == @spare.names.size }
+  claim if succeeds { result.size == @features.names.size }
 
   // With no limit, or if everything fits, nothing is left out.
   claim if limit is not some(most)
-      or @size_of(List.filled(@spare.names.size, false)) <= most.bytes {
+      or @size_of(List.filled(@features.names.size, false)) <= most.bytes {
     succeeds and not result.has(true)
   }
 
   // It only gives up if the image is too large with every feature left out.
   claim if fails {
-    limit is some(most) and @size_of(List.filled(@spare.names.size, true)) > most.bytes
+    limit is some(most) and @size_of(List.filled(@features.names.size, true)) > most.bytes
   }
 
   // Rule 9: it fits, and no feature is left out that could go back alone and still fit.
@@ -65,7 +65,7 @@ pub fn Fitter.choose(self, limit: Limit?) -> List<Bool> fails TooLarge {
     }
   }
 
-  var left_out = List.filled(@spare.names.size, false)
+  var left_out = List.filled(@features.names.size, false)
   most = limit else return left_out
   if @size_of(left_out) <= most.bytes { return left_out }
 
@@ -88,7 +88,7 @@ pub fn Fitter.choose(self, limit: Limit?) -> List<Bool> fails TooLarge {
 
 // Returns the earliest left-out feature that could go back, by measuring each in turn.
 fn Fitter.earliest_that_fits(self, left_out: [Bool], limit: Limit) -> Size? {
-  proved require left_out.size == @spare.names.size
+  proved require left_out.size == @features.names.size
 
   for feature, is_out in left_out {
     if is_out and @size_if_reversed(left_out, feature) <= limit.bytes { return feature }
@@ -99,7 +99,7 @@ fn Fitter.earliest_that_fits(self, left_out: [Bool], limit: Limit) -> Size? {
 
 // The size of the stripped image if the choice for this one feature went the other way.
 pub fn Fitter.size_if_reversed(self, left_out: [Bool], feature: Size) -> Size {
-  proved require feature < left_out.size == @spare.names.size
+  proved require feature < left_out.size == @features.names.size
   claim result == @size_of(left_out.with_item_at(feature, not left_out[feature]))
 
   var other = copy left_out
@@ -109,21 +109,21 @@ pub fn Fitter.size_if_reversed(self, left_out: [Bool], feature: Size) -> Size {
 
 // Features share things, and a number's size depends on all that stays, so this packs the image.
 fn Fitter.size_of(self, left_out: [Bool]) -> Size {
-  proved require left_out.size == @spare.names.size
+  proved require left_out.size == @features.names.size
 
   @packed_without(left_out).size
 }
 
 // The bytes that `strip` saves for this choice, as main claims.
 pub fn Fitter.packed_without(self, left_out: [Bool]) -> List<u8> {
-  proved require left_out.size == @spare.names.size
+  proved require left_out.size == @features.names.size
 
   packed.encode(names.apply(@naming, @stripped_without(left_out).small))
 }
 
 fn Fitter.stripped_without(self, left_out: [Bool]) -> Stripped {
-  proved require left_out.size == @spare.names.size
+  proved require left_out.size == @features.names.size
 
-  stubbed = stubs.leave_out(@source, @spare, left_out)
+  stubbed = stubs.leave_out(@source, @features, left_out)
   strip.strip(stubbed else @source)
 }

@@ -24,8 +24,8 @@ test "the choice is the model's, at every limit where it could change" {
   var partial = 0
   for seed in 0..1000 {
     world = generated(seed, naming)
-    spare = features.read(world.features_file(), world.source)
-    (fitter, sizes) = (Fitter(world.source, spare, naming), all_sizes(world))
+    features = features_file.read(world.features_file(), world.source)
+    (fitter, sizes) = (Fitter(world.source, features, naming), all_sizes(world))
     expect fitter.choose(none) == List.filled(world.features.size, false)
     for bytes in Set.of(sizes.values().flat_map(size => [size - 1, size])) {
       expected = model.left_out_of(world.features.size, bytes, tried => sizes[tried])
@@ -44,8 +44,8 @@ test "the choice is the model's, at every limit where it could change" {
 
 // Measures each choice once, and follows its overrun to every choice that has more features.
 fn expect_true_overruns(world: ModelFit, sizes: Map<List<Bool>, Size>) {
-  spare = features.read(world.features_file(), world.source)
-  fitter = Fitter(world.source, spare, world.naming)
+  features = features_file.read(world.features_file(), world.source)
+  fitter = Fitter(world.source, features, world.naming)
   for tried, size in sizes {
     measured = fitter.overrun_of(tried, Limit { bytes: 0 }) else panic("no image is empty")
     expect measured.bytes == size
@@ -102,16 +102,16 @@ test "building names frees no more than an overrun allows for" {
 
 // Each feature has one method of its own, with this many bytes of code and of stub.
 fn chosen_with_room(room: Int, sizes: [(Int, Int)]) -> List<Bool> {
-  var text = "class A\n", calls = "controller\n", wishes = ""
+  var text = "class A\n", calls = "controller\n", file = ""
   for index, (code, stub) in sizes {
     text.add("method m{index}\ncode {"00".repeat(code)}\n")
     calls.add("calls A.m{index}\n")
-    wishes.add("feature f{index}\nstub A.m{index} {"78".repeat(stub)}\n")
+    file.add("feature f{index}\nstub A.m{index} {"78".repeat(stub)}\n")
   }
 
   source = listing.read("{text}{calls}end").image
-  spare = features.read("{wishes}end", source)
-  fitter = Fitter(source, spare, :long)
+  features = features_file.read("{file}end", source)
+  fitter = Fitter(source, features, :long)
   bytes = fitter.size_of(List.filled(sizes.size, true)) + room
   fitter.choose(Limit { bytes })
 }
@@ -147,9 +147,9 @@ test "the room that built names give up goes to the earliest feature that can us
         code {"00".repeat(11)}
     end
     """).image
-  wishes = List.filled_by(3, index => "feature f{index}\nstub A.m{index} 78\n").join("")
-  spare = features.read("{wishes}end", source)
-  fitter = Fitter(source, spare, :short)
+  file = List.filled_by(3, index => "feature f{index}\nstub A.m{index} 78\n").join("")
+  features = features_file.read("{file}end", source)
+  fitter = Fitter(source, features, :short)
   bytes = fitter.size_of([true, true, true])
   expect fitter.size_of([true, false, true]) == bytes - 10
   expect fitter.choose(Limit { bytes }) == [false, false, true]

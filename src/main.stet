@@ -4,7 +4,7 @@ import file_changes
 import io
 import system
 import ./explain
-import ./features { Features }
+import ./features_file { Features }
 import ./fit { Fitter, Limit }
 import ./image { Image, World }
 import ./listing
@@ -93,17 +93,17 @@ fn load_features(given: cli.File?, source: Image) -> Features {
     fail Failure { trouble: :bad_request, message: e.unquoted() }
   }
 
-  features.read(contents, source) catch e { fail bad_input(file, "{e}") }
+  features_file.read(contents, source) catch e { fail bad_input(file, "{e}") }
 }
 
 // What `strip` and `why` read.
-type Inputs { original: Original, spare: Features }
-  claim @original.world.is_well_formed() and @spare.is_for(@original.world.image)
+type Inputs { original: Original, features: Features }
+  claim @original.world.is_well_formed() and @features.is_for(@original.world.image)
 
 fn load_inputs(file: cli.File, fitting: Fitting) -> Inputs {
   original = load(file)
-  spare = load_features(fitting.features, original.world.image)
-  Inputs { original, spare }
+  features = load_features(fitting.features, original.world.image)
+  Inputs { original, features }
 }
 
 fn bad_input(file: cli.File, reason: Str) -> Failure {
@@ -208,13 +208,14 @@ fn print(write: fn(fn([u8]) fails io.Error) fails io.Error) {
 fn decide(inputs: Inputs, fitting: Fitting) -> Outcome {
   from inputs
   claim if succeeds {
-    identical(result.whole, inputs.original.world) and identical(result.fitter.spare, inputs.spare)
+    identical(result.whole, inputs.original.world)
+      and identical(result.fitter.features, inputs.features)
   }
 
-  (original, spare) = (inputs.original, inputs.spare)
-  fitter = Fitter(original.world.image, spare, fitting.naming())
+  (original, features) = (inputs.original, inputs.features)
+  fitter = Fitter(original.world.image, features, fitting.naming())
   left_out = fitter.choose(fitting.limit) catch e {
-    how = if spare.names.is_empty() { "" } else { " with every feature left out" }
+    how = if features.names.is_empty() { "" } else { " with every feature left out" }
     message = "{original.file.text()} strips to {e.size} bytes{how}, and the limit is {e.limit}"
     fail Failure { trouble: :too_large, message }
   }
@@ -228,11 +229,11 @@ fn save_stripped(file: cli.File, options: Strip, fitting: Fitting) {
   claim if succeeds { save(out: options.out) returned _ }
   claim before save(_, _, saved) {
     any load returned loaded {
-      any load_features(given, _) returned wanted {
+      any load_features(given, _) returned features {
         any Fitter.choose(fitter, limit) returned choice {
           identical(given, fitting.features)
             and identical(fitter.source, loaded.world.image)
-            and identical(fitter.spare, wanted)
+            and identical(fitter.features, features)
             and (fitter.naming is :short) == fitting.short_names
             and limit == fitting.limit
             and saved == fitter.packed_without(choice)
@@ -270,7 +271,7 @@ fn save_stripped(file: cli.File, options: Strip, fitting: Fitting) {
   print(add => {
     explain.report(world, marks, plan, losses, options.dropped, line => add(line))
     explain.undefined(world, marks, line => add(line))
-    explain.feature_lines(inputs.spare.names, outcome.fates(), line => add(line))
+    explain.feature_lines(inputs.features.names, outcome.fates(), line => add(line))
     add(totals)
   })
 }

@@ -13,16 +13,16 @@ pub type Outcome {
   pub readonly marks: Marks,  // what's live with the stubs in place
   pub readonly losses: Losses,
 }
-  claim identical(@fitter.source, @whole.image) and @left_out.size == @fitter.spare.names.size
+  claim identical(@fitter.source, @whole.image) and @left_out.size == @fitter.features.names.size
   claim @whole.is_well_formed() and @world().is_well_formed()
   claim @world().image.methods.size == @whole.image.methods.size
   claim identical(@marks.source, @world().image) and @losses.account_for(@whole.image, @marks)
 
 pub fn Outcome.new(whole: World, take fitter: Fitter, take left_out: List<Bool>) -> Outcome {
   proved require whole.is_well_formed() and identical(fitter.source, whole.image)
-  proved require left_out.size == fitter.spare.names.size
+  proved require left_out.size == fitter.features.names.size
 
-  stubbed = stubs.leave_out(whole.image, fitter.spare, left_out) else return Outcome {
+  stubbed = stubs.leave_out(whole.image, fitter.features, left_out) else return Outcome {
     whole,
     fitter,
     left_out,
@@ -32,7 +32,7 @@ pub fn Outcome.new(whole: World, take fitter: Fitter, take left_out: List<Bool>)
   }
 
   marks = mark.mark(stubbed)
-  losses = stubs.losses(whole.image, fitter.spare, left_out, marks)
+  losses = stubs.losses(whole.image, fitter.features, left_out, marks)
   Outcome {
     whole,
     fitter,
@@ -51,10 +51,10 @@ pub type Fate = left_out(Size) | kept(Size) | lost | unused
 
 // This packs a trial image for each feature that's left out or kept, so it can be slow.
 pub fn Outcome.fates(self) -> List<Fate> {
-  claim result.size == @fitter.spare.names.size
+  claim result.size == @fitter.features.names.size
 
   // Rule 14: a feature is never unused if one of its methods would stay with nothing left out.
-  claim every id, stub in @fitter.spare.stubs {
+  claim every id, stub in @fitter.features.stubs {
     if mark.mark(@whole.image) returns all_in and all_in.has(:method(id)) {
       result[stub.feature] is not :unused
     }
@@ -62,8 +62,8 @@ pub fn Outcome.fates(self) -> List<Fate> {
 
   // The features that have a method that stays, and those that have one that's lost.
   var staying = Set<Size>(), losing = Set<Size>()
-  for id, stub in @fitter.spare.stubs {
-    invariant every done, its in @fitter.spare.stubs {
+  for id, stub in @fitter.features.stubs {
+    invariant every done, its in @fitter.features.stubs {
       if not _rest.has(done) and (@marks.has(:method(done)) or @losses.lost.has(done)) {
         staying.has(its.feature) or losing.has(its.feature)
       }

@@ -45,7 +45,7 @@ fn Fitter.earliest_skipping_overruns(
   limit: Limit,
   edit overruns: [Overrun],
 ) -> Size? {
-  proved require left_out.size == overruns.size == @spare.names.size
+  proved require left_out.size == overruns.size == @features.names.size
   claim if result is some(feature) {
     feature < left_out.size
       and left_out[feature]
@@ -64,7 +64,7 @@ fn Fitter.earliest_skipping_overruns(
 
 // Packs a trial image for this choice, and returns none if it fits.
 fn Fitter.overrun_of(self, left_out: [Bool], limit: Limit) -> Overrun? {
-  proved require left_out.size == @spare.names.size
+  proved require left_out.size == @features.names.size
   claim (result is none) == (@size_of(left_out) <= limit.bytes)
 
   trial = @stripped_without(left_out)
@@ -73,7 +73,7 @@ fn Fitter.overrun_of(self, left_out: [Bool], limit: Limit) -> Overrun? {
   if size <= limit.bytes { return none }
 
   var overrun = Overrun { bytes: size - limit.bytes }, may_build = Set<Size>()
-  for id, stub in @spare.stubs {
+  for id, stub in @features.stubs {
     if not left_out[stub.feature] or not trial.marks.is_live(:method(id)) { continue }
     if not @source.links.row(Int(id)).is_empty() { may_build.add(stub.feature) }
     freed = packed.code_size(stub.code) - packed.code_size(@source.code.row(Int(id)))

@@ -1,5 +1,5 @@
 // Leaves features out of an image. `left_out` has a flag for each feature.
-import ./features { Features, Stub }
+import ./features_file { Features, Stub }
 import ./image { ClassId, Image, Link, MessageId, MethodId }
 import ./mark { Marks }
 import ./rows { Rows }
@@ -8,19 +8,19 @@ import ./same_answers { answers_as_before }
 import ./strip
 
 // Returns the stub that replaces a method, if one does.
-pub fn stub_for(spare: Features, left_out: [Bool], id: MethodId) -> read Stub? {
-  proved require left_out.size == spare.names.size
+pub fn stub_for(features: Features, left_out: [Bool], id: MethodId) -> read Stub? {
+  proved require left_out.size == features.names.size
 
-  stub = try spare.stubs.get(id)
+  stub = try features.stubs.get(id)
   if left_out[stub.feature] { stub } else { none }
 }
 
 // Rule 10: whether the left-out features' methods have become stubs, and nothing else has changed.
-pub spec fn has_stubs(stubbed: Image, source: Image, spare: Features, left_out: [Bool]) -> Bool {
+pub spec fn has_stubs(stubbed: Image, source: Image, features: Features, left_out: [Bool]) -> Bool {
   identical(stubbed, Image { ..source, links: stubbed.links, code: stubbed.code })
     and every id: MethodId {
       if Int(id) < source.methods.size {
-        has_right_body(stubbed.links, stubbed.code, source, spare, left_out, id)
+        has_right_body(stubbed.links, stubbed.code, source, features, left_out, id)
       }
     }
 }
@@ -29,11 +29,11 @@ spec fn has_right_body(
   links: Rows<Link>,
   code: Rows<u8>,
   source: Image,
-  spare: Features,
+  features: Features,
   left_out: [Bool],
   id: MethodId,
 ) -> Bool {
-  if spare.stubs.get(id) is some(stub) and left_out.get(stub.feature) == true {
+  if features.stubs.get(id) is some(stub) and left_out.get(stub.feature) == true {
     links.at(Int(id)).size == 0 and code.at(Int(id)) == stub.code
   } else {
     links.at(Int(id)) == source.links.at(Int(id)) and code.at(Int(id)) == source.code.at(Int(id))
@@ -42,17 +42,17 @@ spec fn has_right_body(
 
 // Returns the image with its stubs in place, or none if nothing is left out, since `source` is that
 // image already. It's the usual case, and this saves copying a large image and marking it twice.
-pub fn leave_out(source: Image, spare: Features, left_out: [Bool]) -> Image? {
-  proved require source.is_well_formed() and left_out.size == spare.names.size
+pub fn leave_out(source: Image, features: Features, left_out: [Bool]) -> Image? {
+  proved require source.is_well_formed() and left_out.size == features.names.size
 
-  if left_out.has(true) { with_stubs(source, spare, left_out) } else { none }
+  if left_out.has(true) { with_stubs(source, features, left_out) } else { none }
 }
 
 // Everything keeps its number, and a stub keeps its place, so it still overrides.
-pub fn with_stubs(source: Image, spare: Features, left_out: [Bool]) -> Image {
-  proved require source.is_well_formed() and left_out.size == spare.names.size
+pub fn with_stubs(source: Image, features: Features, left_out: [Bool]) -> Image {
+  proved require source.is_well_formed() and left_out.size == features.names.size
   claim never panics
-  claim result.is_well_formed() and has_stubs(result, source, spare, left_out)
+  claim result.is_well_formed() and has_stubs(result, source, features, left_out)
 
   var links = Rows<Link>(), code = Rows<u8>()
   for id: MethodId, _ in source.methods {
@@ -60,11 +60,11 @@ pub fn with_stubs(source: Image, spare: Features, left_out: [Bool]) -> Image {
     invariant links.open_row().size == 0 and code.open_row().size == 0
     invariant every done: MethodId {
       if Int(done) < links.row_count() {
-        has_right_body(links, code, source, spare, left_out, done)
+        has_right_body(links, code, source, features, left_out, done)
       }
     }
 
-    if stub_for(spare, left_out, id) is some(stub) {
+    if stub_for(features, left_out, id) is some(stub) {
       code.extend(stub.code)
     } else {
       links.extend(source.links.row(Int(id)))
@@ -82,20 +82,20 @@ pub fn with_stubs(source: Image, spare: Features, left_out: [Bool]) -> Image {
 // in the original. That has its own code, or its stub's.
 pub proof fn stubs_keep_answers(
   source: Image,
-  spare: Features,
+  features: Features,
   left_out: [Bool],
   class: ClassId,
   message: MessageId,
 ) {
-  require source.is_well_formed(), left_out.size == spare.names.size
-  claim if with_stubs(source, spare, left_out) returns stubbed
+  require source.is_well_formed(), left_out.size == features.names.size
+  claim if with_stubs(source, features, left_out) returns stubbed
       and strip.strip(stubbed) returns found
       and found.marks.has(:class(class))
       and found.marks.has(:message(message)) {
     answers_as_before(found.plan, source, found.small, Int(class), Int(message))
   }
 
-  if with_stubs(source, spare, left_out) returns stubbed {
+  if with_stubs(source, features, left_out) returns stubbed {
     bodies_dont_change_answers(source, stubbed, Int(class), Int(message))
   }
 }
@@ -129,8 +129,8 @@ pub spec fn Losses.account_for(self, source: Image, marks: Marks) -> Bool {
 }
 
 // `marks` are those of the image with its stubs in place.
-pub fn losses(source: Image, spare: Features, left_out: [Bool], marks: Marks) -> Losses {
-  proved require source.is_well_formed() and left_out.size == spare.names.size
+pub fn losses(source: Image, features: Features, left_out: [Bool], marks: Marks) -> Losses {
+  proved require source.is_well_formed() and left_out.size == features.names.size
   proved require marks.source.methods.size == source.methods.size
   claim result.account_for(source, marks)
 
@@ -144,7 +144,7 @@ pub fn losses(source: Image, spare: Features, left_out: [Bool], marks: Marks) ->
     }
 
     if marks.is_live(:method(id)) {
-      if stub_for(spare, left_out, id) is not none { found.stubbed.add(id) }
+      if stub_for(features, left_out, id) is not none { found.stubbed.add(id) }
     } else if whole.is_live(:method(id)) {
       found.lost.add(id)
     }

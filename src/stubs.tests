@@ -6,10 +6,10 @@ import ./strip
 test "just the methods of left-out features become stubs" {
   for seed in 0..500 {
     var rng = random.new(seed), source = model.random_image(seed)
-    wishes = model.random_features(seed, source)
-    spare = features.read(model.features_file(source, wishes), source)
-    left_out = List.filled_by(wishes.size, _ => rng.chance(0.5))
-    expect with_stubs(source, spare, left_out) == model.stubbed(source, wishes, left_out)
+    generated = model.random_features(seed, source)
+    features = features_file.read(model.features_file(source, generated), source)
+    left_out = List.filled_by(generated.size, _ => rng.chance(0.5))
+    expect with_stubs(source, features, left_out) == model.stubbed(source, generated, left_out)
   }
 }
 
@@ -32,8 +32,9 @@ test "a stub still overrides and can be called, and goes if nothing reaches it" 
         code 04
     end
     """).image
-  spare = features.read("feature f\nstub B.m 78\nstub A.called 79\nstub A.helper 7a\nend", source)
-  expect strip.strip(with_stubs(source, spare, [true])).small
+  features =
+    features_file.read("feature f\nstub B.m 78\nstub A.called 79\nstub A.helper 7a\nend", source)
+  expect strip.strip(with_stubs(source, features, [true])).small
     == listing.read("""
       messages m called
       controller
