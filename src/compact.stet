@@ -51,7 +51,7 @@ pub spec fn Plan.fits(self, source: Image) -> Bool {
 
 // Whether just the marked objects stay, and any name or class that isn't marked stays only for the
 // sake of a kept method or subclass.
-pub spec fn Plan.has_nothing_spare(self, marks: Marks) -> Bool {
+pub spec fn Plan.keeps_nothing_extra(self, marks: Marks) -> Bool {
   source = marks.source
   (every id: ObjectId { @keeps(:object(id)) == marks.has(:object(id)) })
     and (every id: MessageId {
@@ -81,7 +81,7 @@ pub fn plan(source: Image, marks: Marks) -> Plan {
   }
 
   claim every id: MethodId { result.keeps(:method(id)) == marks.has(:method(id)) }
-  claim result.has_nothing_spare(marks)
+  claim result.keeps_nothing_extra(marks)
 
   var messages = List.filled_by(source.messages.size, i => marks.is_live(:message(MessageId(i))))
   var classes = List.filled_by(source.classes.size, i => marks.is_live(:class(ClassId(i))))

@@ -118,7 +118,7 @@ pub fn feature_lines<E>(names: [Text], fates: [Fate], add: fn(Str) fails E) {
   }
 }
 
-pub fn summary(before: Image, after: Image, size_before: Size, size_after: Size) -> Text {
+pub fn totals(before: Image, after: Image, size_before: Size, size_after: Size) -> Text {
   """
     methods   {before.methods.size} -> {after.methods.size}
     classes   {before.classes.size} -> {after.classes.size}

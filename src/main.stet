@@ -139,8 +139,8 @@ fn protect_other_files(original: Original, out: cli.File) {
 }
 
 // Whether the output has been seen to hold nothing that could be an original. It's missing or
-// empty, or it has a packed image's mark and can't have been the source of a pipe.
-spec fn was_seen_spare(original: Original, out: cli.File) -> Bool {
+// empty, or it has a packed image's magic bytes and can't have been the source of a pipe.
+spec fn was_seen_replaceable(original: Original, out: cli.File) -> Bool {
   any io.stat(path) returned found {
     path == out.path()
       and if found is some(there) and there.size != 0 {
@@ -151,7 +151,7 @@ spec fn was_seen_spare(original: Original, out: cli.File) -> Bool {
   }
 }
 
-fn refuse_if_unreadable(size: Size) {
+fn refuse_if_too_large(size: Size) {
   if size > image.max_file_size {
     message = "the image would have {size} bytes, and has to be smaller than 4 GiB"
     fail Failure { trouble: :too_large, message }
@@ -172,7 +172,7 @@ fn save(original: Original, out: cli.File, contents: [u8]) {
     fails Failure { trouble: :too_large, .. } and file_changes.save_by_writer never called
   }
 
-  refuse_if_unreadable(contents.size)
+  refuse_if_too_large(contents.size)
   if out.path().display() == "/dev/null" { return }
 
   {
@@ -184,7 +184,7 @@ fn save(original: Original, out: cli.File, contents: [u8]) {
       // The new file only takes the output's name if this succeeds.
       claim if succeeds { file_changes.Writer.add returned _ }
       claim if succeeds {
-        after file_changes.Writer.add returned _ { was_seen_spare(original, out) }
+        after file_changes.Writer.add returned _ { was_seen_replaceable(original, out) }
       }
 
       writer.add(contents)
@@ -248,7 +248,7 @@ fn save_stripped(file: cli.File, options: Strip, fitting: Fitting) {
   }
 
   // The totals are given the size of a packed input as it was read, and that of what was saved.
-  claim before explain.summary(_, _, size_before, size_after) {
+  claim before explain.totals(_, _, size_before, size_after) {
     (any save(_, _, saved) returned _ { size_after == saved.size })
       and io.File.read_all returned _
       and every io.File.read_all returned bytes {
@@ -267,7 +267,7 @@ fn save_stripped(file: cli.File, options: Strip, fitting: Fitting) {
   save(inputs.original, options.out, contents)
   source = inputs.original.world.image
   size_before = inputs.original.packed_size else packed.encode(source).size
-  totals = explain.summary(source, named, size_before, contents.size)
+  totals = explain.totals(source, named, size_before, contents.size)
   print(add => {
     explain.report(world, marks, plan, losses, options.dropped, line => add(line))
     explain.undefined(world, marks, line => add(line))

@@ -26,8 +26,8 @@ pub fn refused(exit_code: Int, message: Str) -> CommandResult {
 
 // slow/too_large.sh has whole commands at these sizes.
 test "an image has to be smaller than 4 GiB" {
-  expect refuse_if_unreadable(4_294_967_295) succeeds
-  expect refuse_if_unreadable(4_294_967_296) fails Failure {
+  expect refuse_if_too_large(4_294_967_295) succeeds
+  expect refuse_if_too_large(4_294_967_296) fails Failure {
     trouble: :too_large,
     message: "the image would have 4294967296 bytes, and has to be smaller than 4 GiB",
   }

@@ -1,7 +1,7 @@
 // The packed image, which is what the controller loads. A number is an unsigned LEB128 varint,
 // `[x]` is a number and then that many of x, and a name is `[byte]`.
 //
-//   header    the bytes 89 57 4e 57, and the version, 01
+//   header    the magic bytes 89 57 4e 57, and the version, 01
 //   totals    the numbers of messages, classes, methods and objects
 //   messages  for each, its name
 //   classes   for each, its name, its parent's number + 1 or else 0, and [method]

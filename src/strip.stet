@@ -35,7 +35,7 @@ pub fn strip(source: Image) -> Stripped {
   }
 
   // Just the live objects stay, and any other name or class only if something kept needs it.
-  claim result.plan.has_nothing_spare(result.marks)
+  claim result.plan.keeps_nothing_extra(result.marks)
 
   // Rule 3: a name that live code may build is live, so it stays, and rule 1 covers its methods.
   claim every actor: Actor {

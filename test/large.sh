@@ -6,7 +6,7 @@ n=${SIZE:-200000}
 
 # Strips the listing on standard input, in which each line that should go begins with "-". The
 # result has to be just what packing the other lines gives, so every reference still means the same.
-# It also checks a line of the summary, and that a second strip changes nothing.
+# It also checks a line of the totals, and that a second strip changes nothing.
 check() {
   { cat; echo end; } > marked.txt
   sed 's/^-//' marked.txt > world.txt

@@ -114,5 +114,5 @@ const windows_features = from_windows("feature lamps\n  stub Table.light 78\nend
 // Both files have a byte order mark and CR LF. Bumper only inherits `off`, and `a` may be built.
 pub const windows = Sample { listing: windows_listing, features: windows_features }
 
-pub const mark_bytes: List<u8> = [0x89, 'W', 'N', 'W']
-pub const earlier_image: List<u8> = concat([mark_bytes, "an earlier image"])
+pub const magic_bytes: List<u8> = [0x89, 'W', 'N', 'W']
+pub const earlier_image: List<u8> = concat([magic_bytes, "an earlier image"])

@@ -11,7 +11,7 @@ import ../image
 import ../listing
 import ../main { refused, with_sample, with_tool }
 import ../packed
-import ./samples { earlier_image, example, mark_bytes, showy, table_listing }
+import ./samples { earlier_image, example, magic_bytes, showy, table_listing }
 
 fn not_packed(out: Str) -> CommandResult {
   refused(2, "{out} isn't a packed image, so it won't be replaced")
@@ -57,9 +57,10 @@ table Source | path: Str {
   stream     | "/dev/stream"
 }
 
-// The file that's already at the output's name begins with some of the mark, or with a listing.
-type OldStart = mark(MarkSize) | listing
-type MarkSize = Int where 0 <= it <= 4
+// The file that's already at the output's name begins with some of the magic bytes, or with a
+// listing.
+type OldStart = magic(MagicSize) | listing
+type MagicSize = Int where 0 <= it <= 4
 
 test "-o replaces just an empty file, or a packed image that can't be the input" (
   start: OldStart,
@@ -69,7 +70,7 @@ test "-o replaces just an empty file, or a packed image that can't be the input"
   is_linked: Bool,
 ) with scenarios {
   earlier = match start {
-    :mark(size) => concat([mark_bytes[..size], rest])
+    :magic(size) => concat([magic_bytes[..size], rest])
     :listing => concat([table_listing, rest])
   }
 
@@ -86,7 +87,7 @@ test "-o replaces just an empty file, or a packed image that can't be the input"
     names = main_host().run_function(() => io.list_names("."))
     ended = run_command("{command} {source.path} -o {out}")
     expect main_host().run_function(() => io.list_names(".")) == names
-    if earlier.is_empty() or (source != :stream and earlier.starts_with(mark_bytes)) {
+    if earlier.is_empty() or (source != :stream and earlier.starts_with(magic_bytes)) {
       expect ended == fresh and read_file_bytes("old") == read_file_bytes("fresh")
     } else {
       expect read_file_bytes("old") == earlier

@@ -4,7 +4,7 @@ import server/scenarios { read_file_bytes, run_command, write_file }
 import ../main { with_tool }
 import ../model
 import ../packed
-import ./samples { mark_bytes }
+import ./samples { magic_bytes }
 
 test "the totals are those of the file that was read and the one that was saved" with scenarios {
   with_tool(
@@ -29,7 +29,7 @@ test "the totals are those of the file that was read and the one that was saved"
 
 test "the size before the arrow counts a packed input's padding" with scenarios {
   input = each("padded.img", "/dev/stream")
-  var padded = concat([mark_bytes, [1]])
+  var padded = concat([magic_bytes, [1]])
   for _ in 0..5 { padded.extend([0x80, 0x80, 0x80, 0]) }
   padded.put_le32(crc.crc32(0, padded))
   with_tool(() => {
