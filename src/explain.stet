@@ -91,6 +91,7 @@ fn undefined_messages(source: Image, marks: Marks) -> List<MessageId> {
 
   var found = List<MessageId>()
   for id: MessageId, _ in source.messages {
+    // Rule 13 holds of the messages so far.
     invariant every other: MessageId {
       found.has(other)
         == (Int(other) < Int(id) and marks.has(:message(other)) and not is_defined[Int(other)])

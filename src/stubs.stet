@@ -45,6 +45,9 @@ spec fn has_right_body(
 pub fn leave_out(source: Image, features: Features, left_out: [Bool]) -> Image? {
   proved require source.is_well_formed() and left_out.size == features.names.size
 
+  // Rule 10 holds either way.
+  claim has_stubs(result else source, source, features, left_out)
+
   if left_out.has(true) { with_stubs(source, features, left_out) } else { none }
 }
 
