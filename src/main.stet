@@ -3,10 +3,11 @@ import cli
 import file_changes
 import io
 import system
+import ./compact { Plan }
 import ./explain
 import ./features_file { Features }
 import ./fit { Fitter, Limit }
-import ./image { Image, World }
+import ./image { Image, MethodId, World }
 import ./listing
 import ./names { Naming }
 import ./outcome { Outcome }
@@ -207,10 +208,7 @@ fn print(write: fn(fn([u8]) fails io.Error) fails io.Error) {
 // Chooses the features to leave out, and finds what's live without them.
 fn decide(inputs: Inputs, fitting: Fitting) -> Outcome {
   from inputs
-  claim if succeeds {
-    identical(result.whole, inputs.original.world)
-      and identical(result.fitter.features, inputs.features)
-  }
+  claim if succeeds { identical(result.whole, inputs.original.world) }
 
   (original, features) = (inputs.original, inputs.features)
   fitter = Fitter(original.world.image, features, fitting.naming())
@@ -258,8 +256,7 @@ fn save_stripped(file: cli.File, options: Strip, fitting: Fitting) {
 
   inputs = load_inputs(file, fitting)
   outcome = decide(inputs, fitting)
-  (world, marks, losses) = (outcome.world(), outcome.marks, outcome.losses)
-  (plan, small) = strip.keep_live(world.image, marks)
+  (plan, small) = strip.keep_live(outcome.world().image, outcome.marks)
   named = names.apply(fitting.naming(), small)
   contents = packed.encode(named)
 
@@ -268,10 +265,19 @@ fn save_stripped(file: cli.File, options: Strip, fitting: Fitting) {
   source = inputs.original.world.image
   size_before = inputs.original.packed_size else packed.encode(source).size
   totals = explain.totals(source, named, size_before, contents.size)
+  print_report(outcome, plan, options.dropped, totals)
+}
+
+fn print_report(outcome: Outcome, plan: Plan, with_dropped: Bool, totals: Str) {
+  proved require plan.fits(outcome.marks.source)
+  proved require every id: MethodId { plan.keeps(:method(id)) == outcome.marks.has(:method(id)) }
+  claim never panics
+
+  (world, marks) = (outcome.world(), outcome.marks)
   print(add => {
-    explain.report(world, marks, plan, losses, options.dropped, line => add(line))
+    explain.report(world, marks, plan, outcome.losses, with_dropped, line => add(line))
     explain.undefined(world, marks, line => add(line))
-    explain.feature_lines(inputs.features.names, outcome.fates(), line => add(line))
+    explain.feature_lines(outcome.fitter.features.names, outcome.fates(), line => add(line))
     add(totals)
   })
 }

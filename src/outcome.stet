@@ -3,6 +3,7 @@
 import ./fit { Fitter }
 import ./image { World }
 import ./mark { Marks }
+import ./rules
 import ./stubs { Losses }
 
 pub type Outcome {
@@ -17,10 +18,12 @@ pub type Outcome {
   claim @whole.is_well_formed() and @world().is_well_formed()
   claim @world().image.methods.size == @whole.image.methods.size
   claim identical(@marks.source, @world().image) and @losses.account_for(@whole.image, @marks)
+  claim rules.is_complete(@marks.source, thing => @marks.has(thing))
 
 pub fn Outcome.new(whole: World, take fitter: Fitter, take left_out: List<Bool>) -> Outcome {
   proved require whole.is_well_formed() and identical(fitter.source, whole.image)
   proved require left_out.size == fitter.features.names.size
+  claim never panics
 
   stubbed = stubs.leave_out(whole.image, fitter.features, left_out) else return Outcome {
     whole,
@@ -51,6 +54,7 @@ pub type Fate = left_out(Size) | kept(Size) | lost | unused
 
 // This packs a trial image for each feature that's left out or kept, so it can be slow.
 pub fn Outcome.fates(self) -> List<Fate> {
+  claim never panics
   claim result.size == @fitter.features.names.size
 
   // Rule 14: a feature is never unused if one of its methods would stay with nothing left out.

@@ -77,6 +77,9 @@ pub fn strip(source: Image) -> Stripped {
 pub fn keep_live(source: Image, marks: Marks) -> (Plan, Image) {
   proved require identical(marks.source, source)
   proved require rules.is_complete(source, thing => marks.has(thing))
+  claim never panics
+  claim result.1.is_well_formed() and result.0.fits(source)
+  claim every id: MethodId { result.0.keeps(:method(id)) == marks.has(:method(id)) }
 
   plan = compact.plan(source, marks)
   small = plan.apply(source)
